@@ -1,0 +1,23 @@
+# Notes
+
+## Open questions
+- **Does a pose that wasn't judged end a stretch?** The spec says that a crash doesn't. The same is
+  assumed of a state outside its limits and of an unreadable line, so only a pose that's judged
+  clear ends one.
+- **Which Jacobian?** Dividing by the reach only removes the unit if the singular values are
+  lengths. So the library multiplies the Jacobian's three rotation rows by the reach. Its values
+  differ from those of an unweighted Jacobian, though both are zero at the same poses.
+- **What's the reach, and what's the threshold?** The geometry file states the reach, as a data
+  sheet does. The threshold is an option, and its default of 0.02 is a guess.
+- **Should a live stream warn as a stretch begins?** A stretch is reported once, with its end and
+  its worst value, so nothing is printed until it ends.
+
+## Rules that must always hold
+1. A pose is flagged exactly when its smallest singular value, divided by the reach, is below the
+   threshold.
+2. Every flagged stretch is reported once, with its true start, end and worst value, even when it
+   spans a crash.
+3. A joint state outside its limits is reported as such, and is never judged.
+4. No pose is judged by singular values that are negative or aren't sorted largest first.
+5. After a crash, the stream goes on with a model of the same arm, rebuilt from its file.
+6. A pose that wasn't judged never passes for a safe one.
