@@ -1,0 +1,31 @@
+/* manip: manipulability of six-joint arms whose joints all rotate.
+ *
+ * Angles are in degrees. Lengths are in any one unit.
+ */
+#ifndef MANIP_H
+#define MANIP_H
+
+#include <stddef.h>
+
+#define MANIP_JOINTS 6
+
+/* A joint's standard Denavit-Hartenberg parameters, and the limits of its angle. */
+typedef struct {
+  double a, alpha, d, offset;
+  double low, high;
+} manip_joint;
+
+typedef struct {
+  double reach;
+  manip_joint joints[MANIP_JOINTS];
+} manip_model;
+
+/* Builds a model from a geometry file, which has one "reach LENGTH" line and six lines of
+ * "joint A ALPHA D OFFSET LOW HIGH", from the base outward. A # begins a comment.
+ * On failure, returns NULL and writes the reason to error.
+ */
+manip_model *manip_load(const char *path, char *error, size_t error_size);
+
+void manip_free(manip_model *model);
+
+#endif

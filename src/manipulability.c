@@ -1,0 +1,41 @@
+// The C side of manipulability.stet.
+// files: legacy
+// cc: -Ilegacy legacy/geometry.c -lm
+#include <stdio.h>
+#include <sys/stat.h>
+#include "manip.h"
+#include "stet.h"
+
+enum { error_size = 200 };
+
+// A pipe is refused, because the model couldn't be rebuilt from it.
+static manip_model *load(Text file, char error[error_size]) {
+  struct stat status;
+  if (stat(file.data, &status) == 0 && !S_ISREG(status.st_mode)) {
+    snprintf(error, error_size, "it isn't a regular file");
+    return NULL;
+  }
+  return manip_load(file.data, error, error_size);
+}
+
+static Geometry geometry_of(const manip_model *model) {
+  Geometry geometry = {.reach = model->reach};
+  for (int i = 0; i < MANIP_JOINTS; i++) {
+    manip_joint joint = model->joints[i];
+    geometry.joints.data[i] = (Joint){
+      .a = joint.a, .alpha = joint.alpha, .d = joint.d, .offset = joint.offset,
+      .low = joint.low, .high = joint.high,
+    };
+  }
+  return geometry;
+}
+
+static StetOutcome manipulability_read_geometry(Text file, StetOutcome ok(Geometry result)) {
+  char error[error_size];
+  manip_model *model = load(file, error);
+  if (!model) return stet_fail("%s", error);
+
+  Geometry geometry = geometry_of(model);
+  manip_free(model);
+  return ok(geometry);
+}
