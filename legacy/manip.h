@@ -28,4 +28,12 @@ manip_model *manip_load(const char *path, char *error, size_t error_size);
 
 void manip_free(manip_model *model);
 
+/* Computes the singular values of the flange's Jacobian, largest first. Its three rotation rows
+ * are multiplied by the reach, so every value is a length per radian.
+ *
+ * Known fault: aborts the process if a joint's angle plus its offset is a half turn.
+ */
+void manip_singular_values(const manip_model *model, const double angles[MANIP_JOINTS],
+                           double values[MANIP_JOINTS]);
+
 #endif

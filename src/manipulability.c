@@ -1,7 +1,8 @@
 // The C side of manipulability.stet.
 // files: legacy
-// cc: -Ilegacy legacy/geometry.c -lm
+// cc: -Ilegacy legacy/geometry.c legacy/jacobian.c -lm
 #include <stdio.h>
+#include <string.h>
 #include <sys/stat.h>
 #include "manip.h"
 #include "stet.h"
@@ -39,3 +40,24 @@ static StetOutcome manipulability_read_geometry(Text file, StetOutcome ok(Geomet
   manip_free(model);
   return ok(geometry);
 }
+
+static StetOutcome manipulability_Model_build(Text file, Geometry expected, StetOutcome ok(Model *result)) {
+  char error[error_size];
+  manip_model *model = load(file, error);
+  if (!model) return stet_fail("%s", error);
+
+  Geometry found = geometry_of(model);  // It holds only doubles, so it has no padding.
+  if (memcmp(&found, &expected, sizeof found) != 0) {
+    manip_free(model);
+    return stet_fail("the geometry has changed since it was first read");
+  }
+  return ok((Model *)model);
+}
+
+static F64Array6 manipulability_Model_singular_values(Model *self, F64Array6 angles) {
+  F64Array6 values;
+  manip_singular_values((manip_model *)self, angles.data, values.data);
+  return values;
+}
+
+static void manipulability_free_Model(Model *self) { manip_free((manip_model *)self); }

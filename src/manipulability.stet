@@ -13,6 +13,21 @@ pub data Joint { a: F64, alpha: F64, d: F64, offset: F64, low: F64, high: F64 }
 // All that a geometry file says.
 pub data Geometry { reach: Reach, joints: [Joint; joint_count] }
 
+// Each joint's angle, from the base outward.
+pub type Angles = [F64; joint_count]
+
+pub type SingularValues = [F64; joint_count]
+
+pub foreign type Model
+
 pub port Manipulability {
   read_geometry(file: grants.Readable) readonly -> Geometry fails glue.LibraryError
+
+  // Fails unless the file still says what's `expected`, so that every model is of the same arm.
+  Model.build(file: grants.Readable, expected: Geometry) -> Model fails glue.LibraryError
+
+  // The library crashes on some poses.
+  Model.singular_values(self, angles: Angles) readonly -> SingularValues
+    guarded claim every value in result { value >= 0.0 and value.is_finite() }
+    guarded claim every i in 1..joint_count { result[i - 1] >= result[i] }
 }

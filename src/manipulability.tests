@@ -1,5 +1,7 @@
 // These tests call the real library, in its sandbox.
 
+import arrays
+
 test "a geometry file gives the reach and each joint" {
   geometry = Manipulability.read_geometry(grants.readable("testdata/ur5.geom"))
   expect geometry.reach == 0.85
@@ -13,4 +15,42 @@ test "an incomplete geometry file is refused" {
   expect Manipulability.read_geometry(
     grants.readable("testdata/five_joints.geom")
   ) fails glue.LibraryError { message: "expected six joints, but found 5" }
+}
+
+fn build(file: grants.Readable) -> Model { Model.build(file, Manipulability.read_geometry(file)) }
+
+test "a model isn't built from a file that says something else" {
+  file = grants.readable("testdata/ur5.geom")
+  var expected = Manipulability.read_geometry(file)
+  expected.joints[5].d = 0.09
+  expect Model.build(file, expected) fails glue.LibraryError {
+    message: "the geometry has changed since it was first read",
+  }
+}
+
+// A real crash would end the test, so this leaves out the half turn.
+type Degrees = Int where -179 <= it <= 179
+
+fn to_angles(degrees: [Degrees; 6]) -> Angles { arrays.map(degrees, each_one => F64(each_one)) }
+
+test "the values multiply to the UR5's known determinant" (degrees: [Degrees; 6]) {
+  angles = to_angles(degrees)
+  [_, shoulder, elbow, wrist_1, wrist_2, _] = arrays.map(angles, angle => angle.to_radians())
+  from_base_axis = -0.425 * shoulder.cos()
+    - 0.39225 * (shoulder + elbow).cos()
+    + 0.09465 * (shoulder + elbow + wrist_1).sin()
+  determinant = 0.425 * 0.39225 * elbow.sin() * wrist_2.sin() * from_base_axis
+
+  var product = 1.0
+  for value in build(grants.readable("testdata/ur5.geom")).singular_values(angles) {
+    product *= value
+  }
+
+  expect (product - determinant.abs() * 0.85 * 0.85 * 0.85).abs() < 1e-13
+}
+
+test "every value is a length" (degrees: [Degrees; 6]) {
+  meters = build(grants.readable("testdata/ur5.geom")).singular_values(to_angles(degrees))
+  millimeters = build(grants.readable("testdata/ur5_mm.geom")).singular_values(to_angles(degrees))
+  for i in 0..6 { expect (meters[i] - millimeters[i] / 1000.0).abs() < 1e-13 }
 }
