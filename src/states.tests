@@ -1,0 +1,26 @@
+expect parse("0.10, 1,-2.5 ,3e1,4,5,+6")
+  == JointState { time: "0.10", angles: [1.0, -2.5, 30.0, 4.0, 5.0, 6.0] }
+
+test "blank lines, comments and headings hold no state" {
+  expect parse(
+    each("", " \t", "# 0,1,2,3,4,5,6", "time,j1,j2,j3,j4,j5,j6", "Timestamp,1,2,3,4,5,6")
+  ) is none
+}
+
+test "anything else that isn't a state is refused" {
+  expect parse("0,1,2,3,4,5") fails :wrong_field_count(6)
+  expect parse("0,1,2,3,4,5,6,7") fails :wrong_field_count(8)
+  expect parse("timeout on joint 3") fails :wrong_field_count(1)
+  expect parse("noon,1,2,3,4,5,6") fails :bad_time
+  expect parse(concat([[0xff], ",1,2,3,4,5,6"])) fails :bad_time
+  expect parse("0,1,2,{each("", "x", "nan", "inf", "1e999")},4,5,6") fails :bad_angle(3)
+}
+
+type Finite = F64 where it.is_finite()
+
+test "a state reads back as it was written" (time: Finite, angles: [Finite; 6]) {
+  fields = angles.map(angle => "{angle}").join(",")
+  state = parse("{time},{fields}") else panic("the line holds a state")
+  expect state.time == "{time}"
+  for i in 0..6 { expect state.angles[i] == angles[i] }
+}
