@@ -13,7 +13,7 @@ type Outline = (Int, Int, Int, Int)
 fn track(poses: [Pose]) -> List<Outline> {
   var tracker = Tracker.new(), found = List<Stretch>()
   for line, pose in poses {
-    var verdict: Verdict = if pose is :clear { :clear } else { :unjudged(:outside_limits([0])) }
+    var verdict: Verdict = if pose is :clear { :clear } else { :unjudged(:unreadable(:bad_time)) }
     if pose.value is some(value) { verdict = :flagged(value) }
     if tracker.observe(Place { line, time: "" }, verdict) is some(stretch) { found.push(stretch) }
   }

@@ -10,22 +10,26 @@ pub type Scaled = F64 where it >= 0.0
 
 pub type Verdict = clear | flagged(Scaled) | unjudged(Reason)
 
-pub type Reason = outside_limits(joints: List<JointIndex>) | unreadable(Unreadable)
+pub type Reason = outside_limits(List<Breach>) | unreadable(Unreadable)
 
-pub type JointIndex = Int where 0 <= it < joint_count
+// An angle outside its joint's limits. Joints are numbered from 1.
+pub data Breach { joint: Int, angle: F64, low: F64, high: F64 }
 
-// Returns the joints whose angles are outside their limits. An angle at a limit is inside.
-pub fn joints_outside_limits(geometry: Geometry, angles: Angles) -> List<JointIndex> {
+// An angle that's at a limit is inside it.
+pub fn breaches(geometry: Geometry, angles: Angles) -> List<Breach> {
   claim every i in 0..joint_count {
-    result.has(i) == not (geometry.joints[i].low <= angles[i] <= geometry.joints[i].high)
+    result.any(breach => breach.joint == i + 1)
+      == not (geometry.joints[i].low <= angles[i] <= geometry.joints[i].high)
   }
 
-  var outside = List<JointIndex>()
+  var found = List<Breach>()
   for i, joint in geometry.joints {
-    if not (joint.low <= angles[i] <= joint.high) { outside.push(i) }
+    if not (joint.low <= angles[i] <= joint.high) {
+      found.push(Breach { joint: i + 1, angle: angles[i], low: joint.low, high: joint.high })
+    }
   }
 
-  outside
+  found
 }
 
 pub fn judge(values: SingularValues, reach: Reach, threshold: Threshold) -> Verdict {

@@ -18,7 +18,11 @@ test "each joint is held to its own limits, which are inclusive" {
   var geometry = Geometry { reach: 6.0, joints: [joint; 6] }
   geometry.joints[5].high = 400.0
 
-  expect joints_outside_limits(geometry, [-90.0, 120.0, 0.0, 0.0, 0.0, 400.0]) == []
-  expect joints_outside_limits(geometry, [-90.001, 0.0, 120.001, 0.0, 0.0, 401.0]) == [0, 2, 5]
-  expect joints_outside_limits(geometry, [0.0, 360.0, 0.0, F64.nan(), 0.0, 360.0]) == [1, 3]
+  expect breaches(geometry, [-90.0, 120.0, 0.0, 0.0, 0.0, 400.0]) == []
+  expect breaches(geometry, [-90.001, 0.0, 120.001, 0.0, 0.0, 401.0]) == [
+    Breach { joint: 1, angle: -90.001, low: -90.0, high: 120.0 },
+    Breach { joint: 3, angle: 120.001, low: -90.0, high: 120.0 },
+    Breach { joint: 6, angle: 401.0, low: -90.0, high: 400.0 },
+  ]
+  expect breaches(geometry, [0.0, 360.0, 0.0, F64.nan(), 0.0, 360.0]).map(b => b.joint) == [2, 4]
 }

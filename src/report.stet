@@ -1,0 +1,30 @@
+// The words of the report.
+
+import ./stretches { Place, Stretch }
+import ./verdicts { Breach, Reason }
+
+pub fn stretch_line(stretch: Stretch) -> Text {
+  span = "from {place_text(stretch.start.place)} to {place_text(stretch.end.place)}"
+  worst = "worst {stretch.worst.value.to_fixed(6)} at {place_text(stretch.worst.place)}"
+  gaps = if stretch.unjudged == 0 {
+    ""
+  } else {
+    ", with {stretch.unjudged.with_noun("pose", "poses")} not judged"
+  }
+
+  "near singular: {span}, {worst}{gaps}"
+}
+
+pub fn unjudged_line(place: Place, reason: Reason) -> Text {
+  match reason {
+    :outside_limits(breaches) =>
+      "outside limits: {place_text(place)}, {breaches.map(breach_text).join(", ")}"
+    :unreadable(problem) => "unreadable: line {place.line}, {problem}"
+  }
+}
+
+fn place_text(place: Place) -> Text { "{place.time} s (line {place.line})" }
+
+fn breach_text(breach: Breach) -> Text {
+  "joint {breach.joint} is at {breach.angle} (limits {breach.low} to {breach.high})"
+}
