@@ -1,14 +1,19 @@
 // The arm that's being monitored. It's the only way from a joint state to the library.
 
 import grants
+import reopen
+import runtime
+import tasks
 import ./manipulability { Angles, Geometry, Manipulability, Model, joint_count }
-import ./verdicts { Threshold, Verdict }
+import ./verdicts { Reason, Threshold, Verdict }
 
 pub type Arm { pub readonly geometry: Geometry, model: Model }
 
+pub data RebuildFailed {}
+
 pub fn Arm.load(file: grants.Readable) -> Arm {
   geometry = Manipulability.read_geometry(file)
-  Arm { geometry, model: Model.build(file, geometry) }
+  Arm { geometry, model: reopen.after_crash(() => Model.build(file, geometry)) }
 }
 
 spec fn is_within_limits(geometry: Geometry, angles: Angles) -> Bool {
@@ -28,5 +33,27 @@ pub fn Arm.assess(self, angles: Angles, threshold: Threshold) -> Verdict {
   breaches = verdicts.breaches(@geometry, angles)
   if not breaches.is_empty() { return :unjudged(:outside_limits(breaches)) }
 
-  verdicts.judge(@model.singular_values(angles), @geometry.reach, threshold)
+  values = tasks.isolated(() => @model.singular_values(angles)) catch stop {
+    return :unjudged(reason_for(stop))
+  }
+
+  verdicts.judge(values, @geometry.reach, threshold)
+}
+
+// A crash and an answer that breaks a guarded claim both arrive as panics.
+fn reason_for(stop: tasks.StopReport) -> Reason {
+  claim if succeeds { result is :library_crashed | :invalid_values }
+
+  if stop.reason is not :panic { fail stop }
+  details = runtime.last_stop() else panic("a stopped call has details")
+  if details.kind == "Ensures" { :invalid_values } else { :library_crashed }
+}
+
+// Rebuilds the model after a crash. Left to the next pose, a rebuild that failed would look like
+// one more crash.
+pub fn Arm.rebuild(self) {
+  tasks.isolated(() => @model.touch()) catch stop {
+    if stop.reason is :panic { fail RebuildFailed {} }
+    fail stop
+  }
 }

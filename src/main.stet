@@ -4,7 +4,8 @@ import cli
 import grants
 import io
 import system
-import ./arm { Arm }
+import tasks
+import ./arm { Arm, RebuildFailed }
 import ./monitor { Totals }
 import ./verdicts { Threshold }
 
@@ -52,7 +53,12 @@ fn run(options: Options) -> Outcome {
     arm,
     options.threshold,
   ) catch e {
-    return give_up("{e.unquoted()}")
+    return give_up(match e {
+      io.Error(problem) => "{problem.unquoted()}"
+      RebuildFailed(_) =>
+        "stopped early: the same model couldn't be rebuilt from {options.geometry.text()}"
+      tasks.StopReport(stop) => "stopped early: {stop}"
+    })
   }
 
   summarize(totals)

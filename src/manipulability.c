@@ -54,6 +54,8 @@ static StetOutcome manipulability_Model_build(Text file, Geometry expected, Stet
   return ok((Model *)model);
 }
 
+static void manipulability_Model_touch(Model *self) { (void)self; }
+
 static F64Array6 manipulability_Model_singular_values(Model *self, F64Array6 angles) {
   F64Array6 values;
   manip_singular_values((manip_model *)self, angles.data, values.data);

@@ -26,6 +26,9 @@ pub port Manipulability {
   // Fails unless the file still says what's `expected`, so that every model is of the same arm.
   Model.build(file: grants.Readable, expected: Geometry) -> Model fails glue.LibraryError
 
+  // Does nothing with the model. After a crash, using it at all is what has it rebuilt.
+  Model.touch(self) readonly
+
   // The library crashes on some poses.
   Model.singular_values(self, angles: Angles) readonly -> SingularValues
     guarded claim every value in result { value >= 0.0 and value.is_finite() }

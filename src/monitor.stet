@@ -32,7 +32,9 @@ fn Monitor.read_line(edit self, number: Int, line: [u8], arm: Arm, threshold: Th
   }
 
   if parsed is some(state) {
-    @record(Place { line: number, time: state.time }, arm.assess(state.angles, threshold))
+    verdict = arm.assess(state.angles, threshold)
+    @record(Place { line: number, time: state.time }, verdict)
+    if verdict is :unjudged(:library_crashed) { arm.rebuild() }
   }
 }
 

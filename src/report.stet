@@ -20,6 +20,8 @@ pub fn unjudged_line(place: Place, reason: Reason) -> Text {
     :outside_limits(breaches) =>
       "outside limits: {place_text(place)}, {breaches.map(breach_text).join(", ")}"
     :unreadable(problem) => "unreadable: line {place.line}, {problem}"
+    :library_crashed => "not judged: {place_text(place)}, the library crashed"
+    :invalid_values => "not judged: {place_text(place)}, the library's values aren't valid"
   }
 }
 

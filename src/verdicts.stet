@@ -10,7 +10,11 @@ pub type Scaled = F64 where it >= 0.0
 
 pub type Verdict = clear | flagged(Scaled) | unjudged(Reason)
 
-pub type Reason = outside_limits(List<Breach>) | unreadable(Unreadable)
+pub type Reason =
+  | outside_limits(List<Breach>)
+  | unreadable(Unreadable)
+  | library_crashed
+  | invalid_values
 
 // An angle outside its joint's limits. Joints are numbered from 1.
 pub data Breach { joint: Int, angle: F64, low: F64, high: F64 }
