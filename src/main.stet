@@ -3,6 +3,7 @@
 import cli
 import grants
 import io
+import sockets
 import system
 import tasks
 import ./arm { Arm, RebuildFailed }
@@ -43,16 +44,11 @@ fn summarize(totals: Totals) -> Outcome {
   if totals.unjudged == 0 and totals.stretches == 0 { :all_clear } else { :findings }
 }
 
-fn run(options: Options) -> Outcome {
-  arm = Arm.load(grants.readable(options.geometry.path())) catch e {
-    return give_up("{options.geometry.text()}: {e.message}")
-  }
-
-  totals = monitor.follow(
-    io.reader_or_stdin(options.states?.path()),
-    arm,
-    options.threshold,
-  ) catch e {
+fn watch(arm: Arm, options: Options) -> Outcome {
+  totals = {
+    input = io.reader_or_stdin(options.states?.path())
+    monitor.follow(input, arm, options.threshold)
+  } catch e {
     return give_up(match e {
       io.Error(problem) => "{problem.unquoted()}"
       RebuildFailed(_) =>
@@ -62,6 +58,17 @@ fn run(options: Options) -> Outcome {
   }
 
   summarize(totals)
+}
+
+fn run(options: Options) -> Outcome {
+  arm = Arm.load(grants.readable(options.geometry.path())) catch e {
+    return give_up("{options.geometry.text()}: {e.message}")
+  }
+
+  // A live stream often ends with Ctrl-C, and its last stretch still has to be reported.
+  (outcome, received) = sockets.until_signal([:int, :term, :hup], 5s, () => watch(arm, options))
+  if received is some(signal) { Signals.exit_with_signal(signal) }
+  outcome
 }
 
 fn main() -> u8 {

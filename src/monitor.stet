@@ -1,6 +1,7 @@
 // Follows a stream of joint states, and prints each finding as soon as it's complete.
 
 import io
+import tasks
 import ./arm { Arm }
 import ./report
 import ./states
@@ -11,6 +12,7 @@ pub data Totals { poses: Size = 0, unjudged: Size = 0, stretches: Size = 0 }
 
 type Monitor { tracker: Tracker = Tracker.new(), totals: Totals = Totals {} }
 
+// Returns when the input ends or the task is canceled.
 pub fn follow(take input: io.Reader, arm: Arm, threshold: Threshold) -> Totals {
   var monitor = Monitor {}, line_number = 0
   input.each_line(line => {
@@ -19,6 +21,7 @@ pub fn follow(take input: io.Reader, arm: Arm, threshold: Threshold) -> Totals {
   }) catch e {
     // A stream that breaks off mustn't take a warning with it.
     monitor.finish()
+    if tasks.is_canceled() { return monitor.totals }
     fail e
   }
 

@@ -1,0 +1,56 @@
+#!/usr/bin/env python3
+"""Feeds the built program a live stream, and stops it with each signal in the middle of a stretch."""
+import os
+import signal
+import subprocess
+from pathlib import Path
+
+GEOMETRY = Path(__file__).parent / "../testdata/ur5.geom"
+
+
+def state(time, wrist):
+    return f"{time},0,-60,90,-30,{wrist},0\n"
+
+
+def singular_at(line):
+    place = f"{line} s (line {line})"
+    return f"near singular: from {place} to {place}, worst 0.000000 at {place}\n"
+
+
+def start(*operands):
+    return subprocess.Popen(
+        [os.environ["PROGRAM"], GEOMETRY, *operands], text=True, start_new_session=True,
+        stdin=subprocess.PIPE, stdout=subprocess.PIPE, stderr=subprocess.PIPE,
+    )
+
+
+def send(pipe, text):
+    pipe.write(text)
+    pipe.flush()
+
+
+def interrupt(monitor, pipe, stop):
+    # A stretch is printed as soon as it ends, while the input is still open.
+    send(pipe, state(1, 0) + state(2, 90))
+    assert monitor.stdout.readline() == singular_at(1)
+
+    # The answer to the bad line shows that the state before it has been judged.
+    send(pipe, state(3, 0) + "?\n")
+    assert monitor.stdout.readline().startswith("unreadable: line 4")
+
+    os.killpg(monitor.pid, stop)  # As from a terminal, the whole group gets it.
+    assert monitor.stdout.read() == singular_at(3)
+    assert monitor.stderr.read() == "poses: 4, not judged: 1, flagged stretches: 2\n"
+    assert monitor.wait() == -stop
+
+
+signal.alarm(60)
+for stop in (signal.SIGINT, signal.SIGTERM, signal.SIGHUP):
+    signal.signal(stop, signal.SIG_DFL)  # In case this script was started with it ignored.
+    monitor = start()
+    interrupt(monitor, monitor.stdin, stop)
+
+os.mkfifo("states")
+monitor = start("states")
+with open("states", "w") as named_pipe:
+    interrupt(monitor, named_pipe, signal.SIGINT)
