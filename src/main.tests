@@ -1,5 +1,5 @@
 // These tests run the real main, and the real library, on a simulated machine.
-import server/scenarios { CommandResult, becomes_true, run_command, start_command }
+import server/scenarios { CommandResult, run_command, start_command }
 
 // A UR5's wrist is singular when its fifth joint is at 0.
 fn state(time: Str, wrist: Int, elbow: Int = 90) -> Text { "{time},0,-60,{elbow},-30,{wrist},0\n" }
@@ -83,5 +83,13 @@ test "a run with nothing to judge doesn't pass" with scenarios {
     expect run_command("testdata/ur5.geom gone.csv") == refusal("gone.csv: no such file or folder")
     expect run_command("testdata/five_joints.geom clear.csv")
       == refusal("testdata/five_joints.geom: expected six joints, but found 5")
+  })
+}
+
+test "a report that can't be written stops the run" with scenarios {
+  with_tool(() => {
+    process = start_command("testdata/ur5.geom --threshold 1 clear.csv")
+    process.close_output()
+    expect process.wait_for_exit(1m) == 2
   })
 }

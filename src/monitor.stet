@@ -45,7 +45,7 @@ fn Monitor.record(edit self, place: Place, verdict: Verdict) {
   @totals.poses += 1
   if verdict is :unjudged(reason) {
     @totals.unjudged += 1
-    Console.print(report.unjudged_line(place, reason))
+    print(report.unjudged_line(place, reason))
   }
 
   if @tracker.observe(place, verdict) is some(stretch) { @report_stretch(stretch) }
@@ -57,5 +57,8 @@ fn Monitor.finish(edit self) {
 
 fn Monitor.report_stretch(edit self, stretch: Stretch) {
   @totals.stretches += 1
-  Console.print(report.stretch_line(stretch))
+  print(report.stretch_line(stretch))
 }
+
+// Writes the line at once, even after a cancel, and fails if it's lost.
+fn print(line: Str) { tasks.uncanceled(forever, () => io.write_stdout("{line}\n")) }
