@@ -1,0 +1,150 @@
+#!/usr/bin/env python3
+"""Compares the built program's whole report with a slow model's, on random arms and streams.
+
+The model finds the Jacobian and its smallest singular value by other methods than the library's.
+"""
+import math
+import os
+import random
+import re
+import subprocess
+
+THRESHOLD = 0.03
+
+
+def multiply(a, b):
+    return [[sum(x * y for x, y in zip(row, column)) for column in zip(*b)] for row in a]
+
+
+def flange(joints, angles):
+    """The flange's pose, as the product of the textbook's Denavit-Hartenberg matrices."""
+    pose = [[float(i == j) for j in range(4)] for i in range(4)]
+    for (a, alpha, d, offset, _, _), angle in zip(joints, angles):
+        theta, twist = math.radians(angle + offset), math.radians(alpha)
+        ct, st, ca, sa = math.cos(theta), math.sin(theta), math.cos(twist), math.sin(twist)
+        pose = multiply(pose, [
+            [ct, -st * ca, st * sa, a * ct],
+            [st, ct * ca, -ct * sa, a * st],
+            [0, sa, ca, d],
+            [0, 0, 0, 1],
+        ])
+    return pose
+
+
+def jacobian_columns(reach, joints, angles):
+    """Moves each joint a little each way, and measures how the flange moves and turns."""
+    step = 1e-3
+    inverse_rotation = list(zip(*[row[:3] for row in flange(joints, angles)[:3]]))
+    for moved in range(6):
+        ahead, behind = (
+            flange(joints, [q + delta * (i == moved) for i, q in enumerate(angles)])
+            for delta in (step, -step)
+        )
+        rate = [[(x - y) / math.radians(2 * step) for x, y in zip(*rows)] for rows in zip(ahead, behind)]
+        spin = multiply([row[:3] for row in rate[:3]], inverse_rotation)
+        yield [row[3] for row in rate[:3]] + [reach * w for w in (spin[2][1], spin[0][2], spin[1][0])]
+
+
+def is_positive_definite(matrix):
+    for k in range(6):
+        if matrix[k][k] <= 0:
+            return False
+        for i in range(k + 1, 6):
+            factor = matrix[i][k] / matrix[k][k]
+            matrix[i] = [x - factor * y for x, y in zip(matrix[i], matrix[k])]
+    return True
+
+
+def scaled_smallest(reach, joints, angles):
+    """Bisects for the largest s that leaves J'J - s*s*I positive definite."""
+    columns = list(jacobian_columns(reach, joints, angles))
+    gram = multiply(columns, list(zip(*columns)))
+    low, high = 0.0, math.sqrt(gram[0][0])
+    for _ in range(40):
+        s = (low + high) / 2
+        shifted = [[x - s * s * (i == j) for j, x in enumerate(row)] for i, row in enumerate(gram)]
+        low, high = (s, high) if is_positive_definite(shifted) else (low, s)
+    return low / reach
+
+
+def random_arm(rng):
+    unit = rng.choice([1, 1000])
+    joints = [
+        (unit * rng.uniform(-0.4, 0.4), rng.uniform(-180, 180), unit * rng.uniform(-0.4, 0.4),
+         rng.choice([0, 90, -90]), rng.randint(-400, -280), rng.randint(280, 400))
+        for _ in range(6)
+    ]
+    return unit * rng.uniform(1, 2), joints
+
+
+def random_pose(rng, joints):
+    angles = [rng.uniform(low, high) for *_, low, high in joints]
+    for _ in range(2):
+        joint = rng.randrange(6)
+        *_, offset, low, high = joints[joint]
+        if rng.random() < 0.25:
+            angles[joint] = rng.choice([low, high, low - 1, high + 1, 180 - offset])
+    return angles
+
+
+def expected_report(reach, joints, poses):
+    """Returns the report's lines without their worst values, and those values."""
+    lines, worst_values, flagged = [], [], {}
+
+    def place(line):
+        return f"{line}.5 s (line {line})"
+
+    def end_stretch():
+        if flagged:
+            start, end, worst = min(flagged), max(flagged), min(flagged, key=flagged.get)
+            gaps = end - start + 1 - len(flagged)
+            note = f", with {gaps} pose{'s' * (gaps > 1)} not judged" if gaps else ""
+            lines.append(f"near singular: from {place(start)} to {place(end)}, worst X at {place(worst)}{note}")
+            worst_values.append(flagged[worst])
+            flagged.clear()
+
+    for line, angles in enumerate(poses, 1):
+        outside = [
+            f"joint {number} is at {angle} (limits {low} to {high})"
+            for number, (angle, (*_, low, high)) in enumerate(zip(angles, joints), 1)
+            if angle < low or angle > high
+        ]
+        if outside:
+            lines.append(f"outside limits: {place(line)}, {', '.join(outside)}")
+        elif any((angle + joint[3]) % 360 == 180 for angle, joint in zip(angles, joints)):
+            lines.append(f"not judged: {place(line)}, the library crashed")
+        elif (value := scaled_smallest(reach, joints, angles)) < THRESHOLD:
+            flagged[line] = value
+        else:
+            end_stretch()
+    end_stretch()
+    return lines, worst_values
+
+
+def compare(seed):
+    rng = random.Random(seed)
+    reach, joints = random_arm(rng)
+    poses = [random_pose(rng, joints) for _ in range(150)]
+    with open("arm.geom", "w") as geometry:
+        print("reach", reach, file=geometry)
+        for joint in joints:
+            print("joint", *joint, file=geometry)
+
+    stream = "".join(f"{line}.5,{','.join(map(str, pose))}\n" for line, pose in enumerate(poses, 1))
+    run = subprocess.run(
+        [os.environ["PROGRAM"], "arm.geom", "--threshold", str(THRESHOLD)],
+        input=stream, capture_output=True, text=True,
+    )
+
+    lines, worst_values = expected_report(reach, joints, poses)
+    worst_value = re.compile(r"(?<=worst )\S+")
+    assert run.returncode == 1, (seed, run.stderr)
+    assert worst_value.sub("X", run.stdout).splitlines() == lines, seed
+    for printed, expected in zip(worst_value.findall(run.stdout), worst_values):
+        assert abs(float(printed) - expected) < 1e-6, (seed, printed, expected)
+    return lines
+
+
+report = "\n".join(line for seed in range(12) for line in compare(seed))
+for kind in ("near singular", "outside limits", "the library crashed", "poses not judged"):
+    assert report.count(kind) >= 10, f"the streams hardly try: {kind}"
