@@ -30,6 +30,13 @@ pub fn Arm.assess(self, angles: Angles, threshold: Threshold) -> Verdict {
 
   claim before Manipulability.singular_values(_, asked) { is_within_limits(@geometry, asked) }
 
+  // A verdict comes from the library's answer about these angles, and this arm's reach.
+  claim if succeeds and result is not :unjudged(_) {
+    any Manipulability.singular_values(_, asked) returned values {
+      identical(asked, angles) and verdicts.is_right(result, values, @geometry.reach, threshold)
+    }
+  }
+
   breaches = verdicts.breaches(@geometry, angles)
   if not breaches.is_empty() { return :unjudged(:outside_limits(breaches)) }
 

@@ -7,8 +7,12 @@ import sockets
 import system
 import tasks
 import ./arm { Arm, RebuildFailed }
+import ./manipulability { Manipulability }
 import ./monitor { Totals }
 import ./verdicts { Threshold }
+
+// Every pose reaches the library by way of the check of its limits.
+claim never uses Manipulability.singular_values except [Arm.assess]
 
 // Warns where a six-joint arm passes near a singular pose.
 data Options {

@@ -36,18 +36,27 @@ pub fn breaches(geometry: Geometry, angles: Angles) -> List<Breach> {
   found
 }
 
-pub fn judge(values: SingularValues, reach: Reach, threshold: Threshold) -> Verdict {
-  require every value in values { value >= 0.0 and value.is_finite() }
-  require every i in 1..joint_count { values[i - 1] >= values[i] }
-
-  // The pose is flagged, with its scaled value, exactly when that's below the threshold.
-  claim any smallest in values {
-    every value in values { smallest <= value } and match result {
+// A pose is flagged, with its scaled smallest value, exactly when that's below the threshold.
+pub spec fn is_right(
+  verdict: Verdict,
+  values: SingularValues,
+  reach: Reach,
+  threshold: Threshold,
+) -> Bool {
+  any smallest in values {
+    every value in values { smallest <= value } and match verdict {
       :flagged(scaled) => scaled == smallest / reach and scaled < threshold
       :clear => smallest / reach >= threshold
       :unjudged(_) => false
     }
   }
+}
+
+pub fn judge(values: SingularValues, reach: Reach, threshold: Threshold) -> Verdict {
+  require every value in values { value >= 0.0 and value.is_finite() }
+  require every i in 1..joint_count { values[i - 1] >= values[i] }
+
+  claim is_right(result, values, reach, threshold)
 
   // An arm that has lost a direction of motion is never called clear.
   claim if threshold > 0.0 and values.any(value => value == 0.0) { result is :flagged(_) }
