@@ -1,7 +1,5 @@
 // These tests call the real library, in its sandbox.
 
-import arrays
-
 test "a geometry file gives the reach and each joint" {
   geometry = Manipulability.read_geometry(grants.readable("testdata/ur5.geom"))
   expect geometry.reach == 0.85
@@ -31,11 +29,16 @@ test "a model isn't built from a file that says something else" {
 // A real crash would end the test, so this leaves out the half turn.
 type Degrees = Int where -179 <= it <= 179
 
-fn to_angles(degrees: [Degrees; 6]) -> Angles { arrays.map(degrees, each_one => F64(each_one)) }
+fn to_angles(degrees: [Degrees; 6]) -> Angles {
+  var angles: Angles = [0.0; 6]
+  for i, angle in degrees { angles[i] = F64(angle) }
+  angles
+}
 
 test "the values multiply to the UR5's known determinant" (degrees: [Degrees; 6]) {
   angles = to_angles(degrees)
-  [_, shoulder, elbow, wrist_1, wrist_2, _] = arrays.map(angles, angle => angle.to_radians())
+  (shoulder, elbow) = (angles[1].to_radians(), angles[2].to_radians())
+  (wrist_1, wrist_2) = (angles[3].to_radians(), angles[4].to_radians())
   from_base_axis = -0.425 * shoulder.cos()
     - 0.39225 * (shoulder + elbow).cos()
     + 0.09465 * (shoulder + elbow + wrist_1).sin()
