@@ -21,3 +21,16 @@
 4. No pose is judged by singular values that are negative or aren't sorted largest first.
 5. After a crash, the stream goes on with a model of the same arm, rebuilt from its file.
 6. A pose that wasn't judged never passes for a safe one.
+
+## Other rules
+- An angle that's exactly at a limit is inside it. Angles aren't wrapped before they're compared.
+- Limits apply to the angle in the stream, before the joint's offset is added.
+- A stretch starts and ends on flagged poses. If several share its worst value, the first is named.
+- A pose that crashed the library isn't tried again.
+- An unreadable line is reported and counted as a pose that wasn't judged, and the stream goes on.
+- A heading is any line of seven fields whose first begins with "time", in either case.
+- States are taken in the stream's order. Times only label them, and are printed as written.
+- A stretch that's open when the stream ends, or when the run stops early, is still reported.
+- After SIGINT, SIGTERM or SIGHUP, the monitor prints its totals and then ends by that signal.
+- A recorded file is read as far as it went at the start. To follow one that grows, use a pipe.
+- The geometry has to be in a regular file, since a pipe can't be read again after a crash.
