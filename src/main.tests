@@ -72,6 +72,17 @@ test "an unreadable line is reported, and the stretch goes on" with scenarios {
   })
 }
 
+test "a state whose time begins like a heading doesn't pass" with scenarios {
+  with_tool(() => {
+    expect run_command("testdata/ur5.geom", input: state("0", 90) + state("timeout", 0))
+      == CommandResult {
+        exit_code: 1,
+        stdout: "unreadable: line 2, the time isn't a number\n",
+        stderr: "poses: 2, not judged: 1, flagged stretches: 0\n",
+      }
+  })
+}
+
 fn refusal(message: Str) -> CommandResult {
   CommandResult { exit_code: 2, stderr: "singularity-monitor: {message}\n" }
 }

@@ -26,8 +26,10 @@ pub fn parse(line: [u8]) -> JointState? {
   if fields.size != 1 + joint_count { fail Unreadable.wrong_field_count(fields.size) }
 
   time = fields[0].trim().utf8() else fail Unreadable.bad_time
-  if time.lower_ascii().starts_with("time") { return none }
-  if time.to_float() is none { fail Unreadable.bad_time }
+  if time.to_float() is none {
+    if is_heading(content, fields) { return none }
+    fail Unreadable.bad_time
+  }
 
   var angles: Angles = [0.0; joint_count]
   for i in 0..joint_count {
@@ -35,4 +37,20 @@ pub fn parse(line: [u8]) -> JointState? {
   }
 
   JointState { time, angles }
+}
+
+// A heading is skipped in silence, so a state whose time is garbled mustn't pass for one, and nor
+// must a lost sample, such as "timeout,nan,nan,nan,nan,nan,nan".
+fn is_heading(content: [u8], fields: [[u8]]) -> Bool {
+  if is_numbered_heading(content) { return true }
+
+  content.starts_with_no_case_ascii("time") and every i in 1..fields.size {
+    name = fields[i].trim()
+    not name.is_empty() and name.to_float() is none and every j in 0..i { fields[j].trim() != name }
+  }
+}
+
+fn is_numbered_heading(content: [u8]) -> Bool {
+  content.equals_no_case_ascii("time,1,2,3,4,5,6")
+    or content.equals_no_case_ascii("timestamp,1,2,3,4,5,6")
 }

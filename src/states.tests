@@ -7,6 +7,27 @@ test "blank lines, comments and headings hold no state" {
   ) is none
 }
 
+test "a heading may name its columns in any way" {
+  expect parse(each("Time (s), θ1, θ2, θ3, θ4, θ5, θ6", "timeMs,a,b,c,d,e,f", "TIME,1,2,3,4,5,6"))
+    is none
+}
+
+test "a state or a lost sample isn't taken for a heading" {
+  expect parse(
+    each(
+      "timeout,0,-60,90,-30,0,0",
+      "timeout,1,2,3,4,5,6",
+      "time,0,-60,90,-30,0,0",
+      "time,j1,j2,j3,j4,j5,0",
+      "time,0,j2,j3,j4,j5,j6",
+      "time,j1,j2,,j4,j5,j6",
+      "timeout,,,,,,",
+      "timeout,nan,nan,nan,nan,nan,nan",
+      "noon,j1,j2,j3,j4,j5,j6",
+    )
+  ) fails :bad_time
+}
+
 test "anything else that isn't a state is refused" {
   expect parse("0,1,2,3,4,5") fails :wrong_field_count(6)
   expect parse("0,1,2,3,4,5,6,7") fails :wrong_field_count(8)
