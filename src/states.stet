@@ -19,6 +19,23 @@ pub Unreadable is Shown {
 
 // Returns none for a blank line, a comment or a heading.
 pub fn parse(line: [u8]) -> JointState? {
+  spec columns = line.trim().parts(',')
+
+  // Only a blank line, a comment or what may be a heading is skipped.
+  claim if succeeds and result is none {
+    line.trim().is_empty()
+      or line.trim().starts_with("#")
+      or is_numbered_heading(line.trim())
+      or (columns.size == 7 and every i in 1..7 { columns[i].trim().to_float() is none })
+  }
+
+  // A state has the time and the angles that its line gives, in their order.
+  claim if succeeds and result is some(state) {
+    columns.size == 7 and state.time.bytes == columns[0].trim() and every i in 0..6 {
+      identical(columns[i + 1].trim().to_float(), some(state.angles[i]))
+    }
+  }
+
   content = line.trim()
   if content.is_empty() or content.starts_with("#") { return none }
 
@@ -42,6 +59,10 @@ pub fn parse(line: [u8]) -> JointState? {
 // A heading is skipped in silence, so a state whose time is garbled mustn't pass for one, and nor
 // must a lost sample, such as "timeout,nan,nan,nan,nan,nan,nan".
 fn is_heading(content: [u8], fields: [[u8]]) -> Bool {
+  claim if result and not is_numbered_heading(content) {
+    every i in 1..fields.size { fields[i].trim().to_float() is none }
+  }
+
   if is_numbered_heading(content) { return true }
 
   content.starts_with_no_case_ascii("time") and every i in 1..fields.size {
