@@ -1,4 +1,5 @@
 // These tests run the real main, and the real library, on a simulated machine.
+import sim
 import server/scenarios { CommandResult, run_command, start_command }
 
 // A UR5's wrist is singular when its fifth joint is at 0.
@@ -56,6 +57,19 @@ test "a singular state outside its limits is reported, and not flagged" with sce
         + "joint 5 is at 720 (limits -360 to 360)\n",
       stderr: "poses: 1, not judged: 1, flagged stretches: 0\n",
     }
+  })
+}
+
+test "a pose whose values aren't valid is reported, and doesn't pass" with scenarios {
+  sim.allow_panics(1)
+  with_tool(() => {
+    Manipulability.singular_values.answer_next([6.0, 5.0, 4.0, 3.0, each(-1.0, 0.0), 1.0])
+    expect run_command("testdata/ur5.geom", input: state("1", 90) + state("2", 90))
+      == CommandResult {
+        exit_code: 1,
+        stdout: "not judged: 1 s (line 1), the library's values aren't valid\n",
+        stderr: "poses: 2, not judged: 1, flagged stretches: 0\n",
+      }
   })
 }
 

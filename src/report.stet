@@ -4,6 +4,13 @@ import ./stretches { Place, Stretch }
 import ./verdicts { Breach, Reason }
 
 pub fn stretch_line(stretch: Stretch) -> Text {
+  spec start = stretch.start.place
+  spec end = stretch.end.place
+  spec lowest = stretch.worst
+  claim result.starts_with(
+    "near singular: from {start.time} s (line {start.line}) to {end.time} s (line {end.line}), worst {lowest.value.to_fixed(6)} at {lowest.place.time} s (line {lowest.place.line})"
+  )
+
   span = "from {place_text(stretch.start.place)} to {place_text(stretch.end.place)}"
   worst = "worst {stretch.worst.value.to_fixed(6)} at {place_text(stretch.worst.place)}"
   gaps = if stretch.unjudged == 0 {
@@ -16,6 +23,13 @@ pub fn stretch_line(stretch: Stretch) -> Text {
 }
 
 pub fn unjudged_line(place: Place, reason: Reason) -> Text {
+  // Whatever the reason, the line says that something is wrong, and where.
+  claim result.starts_with(match reason {
+    :outside_limits(_) => "outside limits: {place.time} s (line {place.line}), "
+    :unreadable(_) => "unreadable: line {place.line}, "
+    else => "not judged: {place.time} s (line {place.line}), "
+  })
+
   match reason {
     :outside_limits(breaches) =>
       "outside limits: {place_text(place)}, {breaches.map(breach_text).join(", ")}"
