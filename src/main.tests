@@ -39,6 +39,18 @@ test "each stretch is reported, in meters or in millimeters" with scenarios {
   })
 }
 
+test "the default threshold is 0.02" with scenarios {
+  just_below = "0,0,-60,90,-30,1.778,0"
+  just_above = "0,0,-60,90,-30,1.779,0"
+  with_tool(() => {
+    expect run_command("testdata/ur5.geom", input: just_below).stdout.contains("worst 0.019993")
+    expect run_command("testdata/ur5.geom", input: just_above).exit_code == 0
+    expect run_command("testdata/ur5.geom -t 1", input: just_above).stdout
+      .contains("worst 0.020004")
+    expect run_command("--help").stdout.contains("(0.02 by default)")
+  })
+}
+
 test "the threshold can be set" with scenarios {
   with_tool(() => {
     expect run_command("testdata/ur5.geom --threshold 0.001", input: state("0", 1)).exit_code == 0
