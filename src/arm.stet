@@ -4,7 +4,7 @@ import grants
 import reopen
 import runtime
 import tasks
-import ./manipulability { Angles, Geometry, Manipulability, Model, joint_count }
+import ./manipulability { Angles, Geometry, Manipulability, Model, SingularValues, joint_count }
 import ./verdicts { Reason, Threshold, Verdict }
 
 pub type Arm { pub readonly geometry: Geometry, model: Model }
@@ -37,14 +37,34 @@ pub fn Arm.assess(self, angles: Angles, threshold: Threshold) -> Verdict {
     }
   }
 
+  // A pose inside its limits is always put to the library, and only goes unjudged if that fails.
+  claim if is_within_limits(@geometry, angles) { Arm.ask_library(angles: angles) called }
+  claim if succeeds {
+    (result is :unjudged(:library_crashed | :invalid_values)) == (Arm.ask_library failed _)
+  }
+
+  claim if succeeds { result is not :unjudged(:unreadable(_)) }
+
+  // A pose that crashed the library isn't tried again.
+  claim Arm.ask_library.calls.size <= 1
+  claim never uses Manipulability.singular_values except [Arm.ask_library]
+
+  // A panic in the library never ends the stream, though a cancel does.
+  claim if fails {
+    any Arm.ask_library failed stop { stop.reason is not :panic }
+  }
+
   breaches = verdicts.breaches(@geometry, angles)
   if not breaches.is_empty() { return :unjudged(:outside_limits(breaches)) }
 
-  values = tasks.isolated(() => @model.singular_values(angles)) catch stop {
-    return :unjudged(reason_for(stop))
-  }
-
+  values = @ask_library(angles) catch stop { return :unjudged(reason_for(stop)) }
   verdicts.judge(values, @geometry.reach, threshold)
+}
+
+// Keep this to the one call. A proof takes an isolated call to be able to stop at any point, so it
+// couldn't tell a real crash from a failure that was made up here.
+fn Arm.ask_library(self, angles: Angles) -> SingularValues {
+  tasks.isolated(() => @model.singular_values(angles))
 }
 
 // A crash and an answer that breaks a guarded claim both arrive as panics.

@@ -23,3 +23,18 @@ test "equal values and zeros are valid" {
   Manipulability.singular_values.answer_next([1.0, 1.0, 1.0, 1.0, 0.0, 0.0])
   expect arm.assess(bent, 0.02) == :flagged(0.0)
 }
+
+// These are inside every joint's limits, and short of the half turn that crashes the library.
+type Degrees = Int where -170 <= it <= 170
+
+test "a pose is judged by the real library's answer about it" (degrees: [Degrees; 6]) {
+  var angles: Angles = [0.0; 6]
+  for i, angle in degrees { angles[i] = F64(angle) }
+
+  verdict = Arm.load(grants.readable("testdata/ur5.geom")).assess(angles, 0.05)
+  [call] = Manipulability.singular_values.calls else panic("the library is asked once")
+  values = call.result else panic("the library answers")
+  scaled = values[5] / 0.85
+  expect call.args.angles == angles
+  expect verdict == if scaled < 0.05 { :flagged(scaled) } else { :clear }
+}
