@@ -3,14 +3,25 @@
 import io
 import tasks
 import ./arm { Arm }
+import ./history { Pose, open_run, stretch_count, unjudged_count }
 import ./report
 import ./states
-import ./stretches { Place, Stretch, Tracker }
+import ./stretches { FlaggedPose, Place, Stretch, Tracker }
 import ./verdicts { Threshold, Verdict }
 
 pub data Totals { poses: Size = 0, unjudged: Size = 0, stretches: Size = 0 }
 
-type Monitor { tracker: Tracker = Tracker.new(), totals: Totals = Totals {} }
+type Monitor {
+  tracker: Tracker = Tracker.new(),
+  totals: Totals = Totals {},
+  poses: ProofOnly<List<Pose>> = proof_only([]),  // All that have been recorded, in order.
+}
+  // The tracker has had every verdict, and has lost none.
+  claim identical(@tracker.unreported, open_run(@poses))
+
+  // The totals count the verdicts. A stretch is only counted once it has ended.
+  claim @totals.poses == @poses.size and @totals.unjudged == unjudged_count(@poses)
+  claim @totals.stretches == stretch_count(@poses) - min(open_run(@poses).size, 1)
 
 // Returns when the input ends or the task is canceled.
 pub fn follow(take input: io.Reader, arm: Arm, threshold: Threshold) -> Totals {
@@ -20,13 +31,12 @@ pub fn follow(take input: io.Reader, arm: Arm, threshold: Threshold) -> Totals {
     monitor.read_line(line_number, line, arm, threshold)
   }) catch e {
     // A stream that breaks off mustn't take a warning with it.
-    monitor.finish()
-    if tasks.is_canceled() { return monitor.totals }
+    totals = monitor.finish()
+    if tasks.is_canceled() { return totals }
     fail e
   }
 
   monitor.finish()
-  monitor.totals
 }
 
 fn Monitor.read_line(edit self, number: Int, line: [u8], arm: Arm, threshold: Threshold) {
@@ -42,22 +52,56 @@ fn Monitor.read_line(edit self, number: Int, line: [u8], arm: Arm, threshold: Th
 }
 
 fn Monitor.record(edit self, place: Place, verdict: Verdict) {
-  @totals.poses += 1
-  if verdict is :unjudged(reason) {
-    @totals.unjudged += 1
-    print(report.unjudged_line(place, reason))
+  claim identical(@poses, old @poses + [Pose { place, verdict }])
+
+  // A pose that wasn't judged is reported at once, and a stretch by the clear pose that ends it.
+  // Nothing else is printed.
+  claim if succeeds {
+    match verdict {
+      :unjudged(reason) => io.printed() == "{report.unjudged_line(place, reason)}\n".bytes
+      :flagged(_) => io.printed() == "".bytes
+      :clear => any Tracker.observe returned ended { has_reported(ended, open_run(old @poses)) }
+    }
   }
 
-  if @tracker.observe(place, verdict) is some(stretch) { @report_stretch(stretch) }
+  ended = @tracker.observe(place, verdict)
+  @poses = proof_only(@poses + [Pose { place, verdict }])
+  @totals.poses += 1
+  if verdict is :unjudged(_) { @totals.unjudged += 1 }
+  if ended is not none { @totals.stretches += 1 }
+
+  if verdict is :unjudged(reason) { print(report.unjudged_line(place, reason)) }
+  if ended is some(stretch) { print(report.stretch_line(stretch)) }
 }
 
-fn Monitor.finish(edit self) {
-  if @tracker.finish() is some(stretch) { @report_stretch(stretch) }
+// Reports the stretch that's still open.
+fn Monitor.finish(take self) -> Totals {
+  claim if succeeds {
+    any Tracker.finish returned ended { has_reported(ended, open_run(old @poses)) }
+  }
+
+  claim if succeeds {
+    result.poses == (old @poses).size
+      and result.unjudged == unjudged_count(old @poses)
+      and result.stretches == stretch_count(old @poses)
+  }
+
+  if @tracker.finish() is some(stretch) {
+    @totals.stretches += 1
+    print(report.stretch_line(stretch))
+  }
+
+  @totals
 }
 
-fn Monitor.report_stretch(edit self, stretch: Stretch) {
-  @totals.stretches += 1
-  print(report.stretch_line(stretch))
+// Whether all that's been printed is the line for this run's stretch, or nothing if it's empty.
+spec fn has_reported(ended: Stretch?, run: [FlaggedPose]) -> Bool {
+  stretches.summarizes(ended, run)
+    and if ended is some(stretch) {
+      io.printed() == "{report.stretch_line(stretch)}\n".bytes
+    } else {
+      io.printed() == "".bytes
+    }
 }
 
 // Writes the line at once, even after a cancel, and fails if it's lost.

@@ -17,7 +17,7 @@ pub data Stretch {
 
 // Whether the stretch has the first, the last and the lowest of these poses. Only an empty list has
 // no stretch.
-spec fn summarizes(stretch: Stretch?, poses: [FlaggedPose]) -> Bool {
+pub spec fn summarizes(stretch: Stretch?, poses: [FlaggedPose]) -> Bool {
   found = stretch else return poses.size == 0
   poses.size > 0
     and identical(found.start, poses[0])
@@ -29,7 +29,7 @@ spec fn summarizes(stretch: Stretch?, poses: [FlaggedPose]) -> Bool {
 pub type Tracker {
   open: Stretch? = none,
   unjudged_since_flagged: Size = 0,
-  unreported: ProofOnly<List<FlaggedPose>> = proof_only([]),
+  pub readonly unreported: ProofOnly<List<FlaggedPose>> = proof_only([]),
 }
   claim summarizes(@open, @unreported)
 
