@@ -25,8 +25,22 @@ type Monitor {
 
 // Returns when the input ends or the task is canceled.
 pub fn follow(take input: io.Reader, arm: Arm, threshold: Threshold) -> Totals {
+  // Lines are numbered from 1, and each is judged against this threshold.
+  claim before Monitor.read_line(_, number, _, _, _) { number == Monitor.read_line.calls.size + 1 }
+  claim before Arm.assess(_, _, used) { identical(used, threshold) }
+
+  // However the stream ends, its last stretch is reported, and no stretch is cut short before then.
+  claim Monitor.finish.calls.size == 1
+  claim before Monitor.record(_, _, _) { not Monitor.finish called }
+
+  // No pose is left out of the totals, and nothing is printed but the findings that they count.
+  claim if succeeds { result.poses == Monitor.record.calls.size }
+  claim never uses Stdout except [Monitor.record, Monitor.finish]
+
   var monitor = Monitor {}, line_number = 0
   input.each_line(line => {
+    claim Monitor.read_line(line: line).calls.size == 1
+
     line_number += 1
     monitor.read_line(line_number, line, arm, threshold)
   }) catch e {
@@ -40,6 +54,29 @@ pub fn follow(take input: io.Reader, arm: Arm, threshold: Threshold) -> Totals {
 }
 
 fn Monitor.read_line(edit self, number: Int, line: [u8], arm: Arm, threshold: Threshold) {
+  // Each line that isn't skipped is recorded once, at its own place, and with the arm's verdict on
+  // its own angles.
+  claim if succeeds {
+    Monitor.record.calls.size == if states.parse(line) returns none { 0 } else { 1 }
+  }
+
+  claim before Monitor.record(_, place, verdict) {
+    place.line == number
+      and if states.parse(line) returns some(state) {
+        place.time == state.time
+          and any Arm.assess(_, angles, _) returned answer {
+            identical(angles, state.angles) and identical(answer, verdict)
+          }
+      } else {
+        verdict is :unjudged(:unreadable(_))
+      }
+  }
+
+  // After a crash, the model is rebuilt before the next line, or else the stream stops.
+  claim if succeeds {
+    after Arm.assess returned :unjudged(:library_crashed) { Arm.rebuild returned _ }
+  }
+
   parsed = states.parse(line) catch problem {
     return @record(Place { line: number, time: "" }, :unjudged(:unreadable(problem)))
   }
