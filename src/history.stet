@@ -23,8 +23,12 @@ pub spec fn open_run(poses: [Pose]) -> [FlaggedPose] {
 
 // A stretch begins at each flagged pose that has no other since the last clear one.
 pub spec fn stretch_count(poses: [Pose]) -> Int {
+  claim result >= 0
+
   last = poses.last() else return 0
   earlier = poses[..poses.size - 1]
   stretch_count(earlier)
     + if last.verdict is :flagged(_) and open_run(earlier).size == 0 { 1 } else { 0 }
 }
+
+pub spec fn has_findings(poses: [Pose]) -> Bool { unjudged_count(poses) + stretch_count(poses) > 0 }

@@ -37,18 +37,31 @@ fn give_up(message: Str) -> Outcome {
 }
 
 fn summarize(totals: Totals) -> Outcome {
-  // Only a stream that has poses, all of them judged and none in a stretch, passes.
-  claim (result is :all_clear) == (totals.poses > 0 and totals.unjudged + totals.stretches == 0)
+  // Only a whole stream that has poses, all of them judged and none in a stretch, passes.
+  claim (result is :all_clear)
+    == (totals.poses > 0 and not totals.was_interrupted and totals.unjudged + totals.stretches == 0)
 
   if totals.poses == 0 { return give_up("the stream has no joint states") }
 
   Log.line(
     "poses: {totals.poses}, not judged: {totals.unjudged}, flagged stretches: {totals.stretches}"
   )
+  if totals.was_interrupted { return :incomplete }
   if totals.unjudged == 0 and totals.stretches == 0 { :all_clear } else { :findings }
 }
 
+// Only a whole stream that's all clear exits with 0, and only a whole one that isn't exits with 1.
+spec fn is_earned(exit_code: u8) -> Bool {
+  match exit_code {
+    0 => monitor.is_review_complete() and monitor.is_all_clear() and Arm.assess called
+    1 => monitor.is_review_complete() and not monitor.is_all_clear()
+    else => exit_code == 2
+  }
+}
+
 fn watch(arm: Arm, options: Options) -> Outcome {
+  claim is_earned(result.exit_code)
+
   totals = {
     input = io.reader_or_stdin(options.states?.path())
     monitor.follow(input, arm, options.threshold)
@@ -65,6 +78,8 @@ fn watch(arm: Arm, options: Options) -> Outcome {
 }
 
 fn run(options: Options) -> Outcome {
+  claim is_earned(result.exit_code)
+
   arm = Arm.load(grants.readable(options.geometry.path())) catch e {
     return give_up("{options.geometry.text()}: {e.message}")
   }
@@ -76,6 +91,12 @@ fn run(options: Options) -> Outcome {
 }
 
 fn main() -> u8 {
+  claim cli.read<Options> failed _ or is_earned(result)
+
+  claim before monitor.follow(_, _, threshold) {
+    any cli.read<Options> returned options { identical(threshold, options.threshold) }
+  }
+
   options = cli.read<Options>("singularity-monitor") catch e { return cli.report(e) }
   run(options).exit_code
 }

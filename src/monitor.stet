@@ -3,13 +3,30 @@
 import io
 import tasks
 import ./arm { Arm }
-import ./history { Pose, open_run, stretch_count, unjudged_count }
+import ./history { Pose, has_findings, open_run, stretch_count, unjudged_count }
 import ./report
 import ./states
 import ./stretches { FlaggedPose, Place, Stretch, Tracker }
 import ./verdicts { Threshold, Verdict }
 
-pub data Totals { poses: Size = 0, unjudged: Size = 0, stretches: Size = 0 }
+pub data Totals {
+  poses: Size = 0,
+  unjudged: Size = 0,
+  stretches: Size = 0,
+  was_interrupted: Bool = false,
+}
+
+// Whether the input was read to its end, and all that was found in it was printed.
+pub spec fn is_review_complete() -> Bool {
+  last io.Reader.read_line returned none
+    and Monitor.read_line never failed
+    and Monitor.finish returned _
+}
+
+// Whether no line has been unreadable, and every pose has been judged clear.
+pub spec fn is_all_clear() -> Bool {
+  states.parse never failed and every Arm.assess returned verdict { verdict is :clear }
+}
 
 type Monitor {
   tracker: Tracker = Tracker.new(),
@@ -25,8 +42,6 @@ type Monitor {
 
 // Returns when the input ends or the task is canceled.
 pub fn follow(take input: io.Reader, arm: Arm, threshold: Threshold) -> Totals {
-  // Lines are numbered from 1, and each is judged against this threshold.
-  claim before Monitor.read_line(_, number, _, _, _) { number == Monitor.read_line.calls.size + 1 }
   claim before Arm.assess(_, _, used) { identical(used, threshold) }
 
   // However the stream ends, its last stretch is reported, and no stretch is cut short before then.
@@ -37,20 +52,59 @@ pub fn follow(take input: io.Reader, arm: Arm, threshold: Threshold) -> Totals {
   claim if succeeds { result.poses == Monitor.record.calls.size }
   claim never uses Stdout except [Monitor.record, Monitor.finish]
 
-  var monitor = Monitor {}, line_number = 0
-  input.each_line(line => {
-    claim Monitor.read_line(line: line).calls.size == 1
+  // No failure is swallowed, and the totals show a finding exactly when there was one.
+  claim if succeeds and not result.was_interrupted {
+    is_review_complete()
+      and (result.unjudged + result.stretches == 0) == is_all_clear()
+      and (result.poses == 0 or Arm.assess called or not is_all_clear())
+  }
 
-    line_number += 1
-    monitor.read_line(line_number, line, arm, threshold)
-  }) catch e {
+  var monitor = Monitor {}
+  monitor.read_lines(input, arm, threshold) catch e {
     // A stream that breaks off mustn't take a warning with it.
     totals = monitor.finish()
-    if tasks.is_canceled() { return totals }
+    if tasks.is_canceled() { return Totals { ..totals, was_interrupted: true } }
     fail e
   }
 
   monitor.finish()
+}
+
+fn Monitor.read_lines(edit self, take input: io.Reader, arm: Arm, threshold: Threshold) {
+  // Every line is passed on as it was read, once and in order, and they're numbered from 1.
+  claim before Monitor.read_line(_, number, line, _, _) {
+    number == io.Reader.read_line.calls.size
+      and number == Monitor.read_line.calls.size + 1
+      and last io.Reader.read_line returned some(latest)
+      and line == latest
+  }
+
+  claim if succeeds {
+    last io.Reader.read_line returned none
+      and io.Reader.read_line.calls.size == Monitor.read_line.calls.size + 1
+      and Monitor.read_line never failed
+  }
+
+  claim @totals.poses == old @totals.poses + Monitor.record.calls.size
+  claim if succeeds {
+    has_findings(@poses) == (has_findings(old @poses) or not is_all_clear())
+  }
+
+  claim if succeeds {
+    @totals.poses == old @totals.poses or Arm.assess called or not is_all_clear()
+  }
+
+  var number = 0
+  while input.read_line() is some(line) {
+    invariant number == io.Reader.read_line.calls.size and number == Monitor.read_line.calls.size
+    invariant Monitor.read_line never failed
+    invariant @totals.poses == old @totals.poses + Monitor.record.calls.size
+    invariant has_findings(@poses) == (has_findings(old @poses) or not is_all_clear())
+    invariant @totals.poses == old @totals.poses or Arm.assess called or not is_all_clear()
+
+    number += 1
+    @read_line(number, line, arm, threshold)
+  }
 }
 
 fn Monitor.read_line(edit self, number: Int, line: [u8], arm: Arm, threshold: Threshold) {
@@ -70,6 +124,11 @@ fn Monitor.read_line(edit self, number: Int, line: [u8], arm: Arm, threshold: Th
       } else {
         verdict is :unjudged(:unreadable(_))
       }
+  }
+
+  claim @totals.poses == old @totals.poses + Monitor.record.calls.size
+  claim if succeeds {
+    has_findings(@poses) == (has_findings(old @poses) or not is_all_clear())
   }
 
   // After a crash, the model is rebuilt before the next line, or else the stream stops.
