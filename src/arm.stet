@@ -12,6 +12,16 @@ pub type Arm { pub readonly geometry: Geometry, model: Model }
 pub data RebuildFailed {}
 
 pub fn Arm.load(file: grants.Readable) -> Arm {
+  // The model is built from the same file as the limits and the reach, and is held to them.
+  claim before Manipulability.build(from, expected) {
+    identical(from, file)
+      and any Manipulability.read_geometry returned found { identical(found, expected) }
+  }
+
+  claim if succeeds {
+    every Manipulability.read_geometry returned found { identical(found, result.geometry) }
+  }
+
   geometry = Manipulability.read_geometry(file)
   Arm { geometry, model: reopen.after_crash(() => Model.build(file, geometry)) }
 }
@@ -79,6 +89,8 @@ fn reason_for(stop: tasks.StopReport) -> Reason {
 // Rebuilds the model after a crash. Left to the next pose, a rebuild that failed would look like
 // one more crash.
 pub fn Arm.rebuild(self) {
+  claim if succeeds { Manipulability.touch returned _ }
+
   tasks.isolated(() => @model.touch()) catch stop {
     if stop.reason is :panic { fail RebuildFailed {} }
     fail stop

@@ -20,7 +20,17 @@ fn build(file: grants.Readable) -> Model { Model.build(file, Manipulability.read
 test "a model isn't built from a file that says something else" {
   file = grants.readable("testdata/ur5.geom")
   var expected = Manipulability.read_geometry(file)
-  expected.joints[5].d = 0.09
+  joint = each(0, 5)
+  match each("reach", "a", "alpha", "d", "offset", "low", "high") {
+    "reach" => expected.reach = 0.86
+    "a" => expected.joints[joint].a += 0.001
+    "alpha" => expected.joints[joint].alpha += 0.001
+    "d" => expected.joints[joint].d = 0.09
+    "offset" => expected.joints[joint].offset += 0.001
+    "low" => expected.joints[joint].low += 0.001
+    else => expected.joints[joint].high += 0.001
+  }
+
   expect Model.build(file, expected) fails glue.LibraryError {
     message: "the geometry has changed since it was first read",
   }
