@@ -106,13 +106,19 @@ static void make_all_orthogonal(column *columns) {
 
 void manip_singular_values(const manip_model *model, const double angles[MANIP_JOINTS],
                            double values[MANIP_JOINTS]) {
+  /* Working in a unit near the reach keeps the sums of squares in range. It's a power of two, so
+   * it doesn't change their rounding. */
+  double unit = ldexp(1, ilogb(model->reach));
   column jacobian[MANIP_JOINTS];
-  int i, at;
+  int i, row, at;
   build_jacobian(model, angles, jacobian);
+  for (i = 0; i < MANIP_JOINTS; i++) {
+    for (row = 0; row < ROWS; row++) jacobian[i][row] /= unit;
+  }
   make_all_orthogonal(jacobian);
 
   for (i = 0; i < MANIP_JOINTS; i++) {
-    double length = sqrt(dot(jacobian[i], jacobian[i]));
+    double length = unit * sqrt(dot(jacobian[i], jacobian[i]));
     for (at = i; at > 0 && values[at - 1] < length; at--) values[at] = values[at - 1];
     values[at] = length;
   }
