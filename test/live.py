@@ -1,15 +1,17 @@
 #!/usr/bin/env python3
-"""Feeds the built program a live stream, and stops it with each signal in the middle of a stretch."""
+"""Feeds the built program a live stream, and stops it with signals."""
 import os
+import re
 import signal
 import subprocess
+import time
 from pathlib import Path
 
 GEOMETRY = Path(__file__).parent / "../testdata/ur5.geom"
 
 
-def state(time, wrist):
-    return f"{time},0,-60,90,-30,{wrist},0\n"
+def state(seconds, wrist):
+    return f"{seconds},0,-60,90,-30,{wrist},0\n"
 
 
 def singular_at(line):
@@ -54,3 +56,25 @@ os.mkfifo("states")
 monitor = start("states")
 with open("states", "w") as named_pipe:
     interrupt(monitor, named_pipe, signal.SIGINT)
+
+# A stream that's clear so far hasn't passed, and a state that's only partly sent isn't judged.
+monitor = start()
+send(monitor.stdin, state(1, 90) * 100_000 + state(2, 0).rstrip())  # More than a pipe holds.
+os.killpg(monitor.pid, signal.SIGINT)
+assert monitor.stdout.read() == ""
+assert monitor.stderr.read().endswith(", not judged: 0, flagged stretches: 0\n")
+assert monitor.wait() == -signal.SIGINT
+
+# A signal that comes while the library is busy isn't taken for a crash, and loses no pose.
+rest = "".join(state(line, 0) for line in range(3, 1_000_000))
+Path("long.csv").write_text(state(1, 0) + "?\n" + rest)
+monitor = start("long.csv")
+assert monitor.stdout.readline().startswith("unreadable: line 2")
+time.sleep(0.2)
+os.killpg(monitor.pid, signal.SIGTERM)
+report = monitor.stdout.read()
+totals = re.fullmatch(r"poses: (\d+), not judged: 1, flagged stretches: 1\n", monitor.stderr.read())
+first, last = "1 s (line 1)", f"{totals[1]} s (line {totals[1]})"
+stretch = f"near singular: from {first} to {last}, worst 0.000000 at {first}, with 1 pose not judged\n"
+assert report == (stretch if int(totals[1]) > 2 else singular_at(1))
+assert monitor.wait() == -signal.SIGTERM
