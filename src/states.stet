@@ -25,7 +25,8 @@ pub fn parse(line: [u8]) -> JointState? {
   claim if succeeds and result is none {
     line.trim().is_empty()
       or line.trim().starts_with("#")
-      or is_numbered_heading(line.trim())
+      or line.trim().equals_no_case_ascii("time,1,2,3,4,5,6")
+      or line.trim().equals_no_case_ascii("timestamp,1,2,3,4,5,6")
       or (columns.size == 7 and every i in 1..7 { columns[i].trim().to_float() is none })
   }
 
