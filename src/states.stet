@@ -27,7 +27,9 @@ pub fn parse(line: [u8]) -> JointState? {
       or line.trim().starts_with("#")
       or line.trim().equals_no_case_ascii("time,1,2,3,4,5,6")
       or line.trim().equals_no_case_ascii("timestamp,1,2,3,4,5,6")
-      or (columns.size == 7 and every i in 1..7 { columns[i].trim().to_float() is none })
+      or (line.trim().starts_with_no_case_ascii("time")
+        and columns.size == 7
+        and every i in 1..7 { columns[i].trim().to_float() is none })
   }
 
   // A state has the time and the angles that its line gives, in their order.
@@ -61,7 +63,8 @@ pub fn parse(line: [u8]) -> JointState? {
 // must a lost sample, such as "timeout,nan,nan,nan,nan,nan,nan".
 fn is_heading(content: [u8], fields: [[u8]]) -> Bool {
   claim if result and not is_numbered_heading(content) {
-    every i in 1..fields.size { fields[i].trim().to_float() is none }
+    content.starts_with_no_case_ascii("time")
+      and every i in 1..fields.size { fields[i].trim().to_float() is none }
   }
 
   if is_numbered_heading(content) { return true }
