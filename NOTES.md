@@ -8,7 +8,8 @@
   lengths. So the library multiplies the Jacobian's three rotation rows by the reach. Its values
   differ from those of an unweighted Jacobian, though both are zero at the same poses.
 - **What's the reach, and what's the threshold?** The geometry file states the reach, as a data
-  sheet does. The threshold is an option, and its default of 0.02 is a guess.
+  sheet does. It isn't compared with the links, so one that's in another unit isn't noticed. The
+  threshold is an option, and its default of 0.02 is a guess.
 - **Should a live stream warn as a stretch begins?** A stretch is reported once, with its end and
   its worst value, so nothing is printed until it ends.
 

@@ -37,13 +37,35 @@ offset is a half turn, such as 180 or -180. Such a pose is reported as not judge
 
 ## What's proved
 
-- A pose that's judged is flagged exactly when the smallest value that the library gave for it,
-  divided by the reach, is below the threshold.
-- A state gets the verdict "outside limits" exactly when one of its angles is outside its joint's
+The proofs cover the Stet code, whatever the input and the library's answers are. They say nothing
+about a run that's killed, or that ends in a panic.
+
+- **The exit code** of a review is 0 only if the input was read to its end, had a pose, had no
+  unreadable line, and every pose was judged clear. It's 1 only if the input was read to its end,
+  some pose wasn't clear or some line was unreadable, and every finding was written. That a good
+  run doesn't give up with 2 is only tested.
+- **Lines** are taken once each, in order, and a state has the time and the angles on its line. A
+  line is only skipped if it's blank, is a `#` comment, or has the shape of a heading: it begins
+  with "time" and has no number in place of an angle, or it just numbers the joints from 1 to 6.
+  Accepting every well-formed state, and telling a heading from a lost sample such as
+  `timeout,,,,,,`, are only tested.
+- **A pose that's judged** is flagged exactly when the smallest value that the library gave for it,
+  divided by the reach, is below the threshold in the options.
+- **A state gets the verdict "outside limits"** exactly when one of its angles is outside its joint's
   limits, and the library is never asked about such a state.
-- Each flagged pose goes into exactly one stretch, which has the first, the last and the lowest of
-  the flagged poses since the last clear one. A crash never splits or repeats a stretch. Passing
-  the verdicts to that code, and printing what it returns, are only tested.
+- **Any other state** is put to the library, and only goes unjudged if that call fails. The proof
+  stops at `Arm.ask_library`, the one line that makes the call. That it only fails on a crash or on
+  invalid values, and which of the two is reported, are only tested.
+- **Each stretch is printed once,** at the next clear pose or when the stream ends or breaks off,
+  unless the write fails. It has the first, the last and the lowest of the flagged poses since the
+  last clear one, so a crash never splits or repeats it. Which of several equally low poses is
+  named, and the count of poses not judged inside it, are only tested.
+- **Each pose that isn't judged is printed once,** unless the write fails, on a line that says so and
+  gives its line number. The rest of that line is only tested.
+- **The totals** count the poses, those not judged and the stretches. Their line on standard error
+  is only tested.
+- **After a pose is reported as a crash,** the next line isn't taken until a call on the model has
+  succeeded. That this call rebuilds the model is only tested.
 
 ## What's checked as it runs
 
@@ -53,6 +75,8 @@ offset is a half turn, such as 180 or -180. Such a pose is reported as not judge
 
 ## What's only tested
 
-All of the C code, reading the files, recovering from crashes, signals, the report's words and the
-exit codes. The tests crash the real library, compare whole reports with an independent model's on
-random arms, and run a stream of a million states, which takes about ten seconds.
+Besides the parts named above: all of the C code, and so the geometry file and the singular values
+themselves, the options and the default threshold, opening the files, and signals. The tests crash
+the real library, get invalid values from it, compare whole reports with an independent model's on
+random arms, try very large and very small units of length, and run a stream of a million states,
+which takes about ten seconds.
