@@ -19,10 +19,10 @@ def singular_at(line):
     return f"near singular: from {place} to {place}, worst 0.000000 at {place}\n"
 
 
-def start(*operands):
+def start(*operands, stderr=subprocess.PIPE):
     return subprocess.Popen(
         [os.environ["PROGRAM"], GEOMETRY, *operands], text=True, start_new_session=True,
-        stdin=subprocess.PIPE, stdout=subprocess.PIPE, stderr=subprocess.PIPE,
+        stdin=subprocess.PIPE, stdout=subprocess.PIPE, stderr=stderr,
     )
 
 
@@ -78,3 +78,15 @@ first, last = "1 s (line 1)", f"{totals[1]} s (line {totals[1]})"
 stretch = f"near singular: from {first} to {last}, worst 0.000000 at {first}, with 1 pose not judged\n"
 assert report == (stretch if int(totals[1]) > 2 else singular_at(1))
 assert monitor.wait() == -signal.SIGTERM
+
+# A signal ends the run at once, even with thousands of crashing poses already read. Going through
+# them would outlast the grace period, and the program would be killed with its stretch unreported.
+crashing = "".join(f"{line},0,-60,90,-30,0,180\n" for line in range(10_001, 20_000))
+Path("parked.csv").write_text("".join(state(line, 0) for line in range(1, 10_001)) + crashing)
+monitor = start("parked.csv", stderr=subprocess.DEVNULL)
+assert monitor.stdout.readline().startswith("not judged: 10001 s")
+os.killpg(monitor.pid, signal.SIGINT)
+*crashes, last = monitor.stdout.read().splitlines()
+assert last == f"near singular: from {first} to 10000 s (line 10000), worst 0.000000 at {first}", last
+assert all(line.endswith("the library crashed") for line in crashes)
+assert monitor.wait() == -signal.SIGINT
