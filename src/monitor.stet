@@ -63,7 +63,7 @@ pub fn follow(take input: io.Reader, arm: Arm, threshold: Threshold) -> Totals {
   monitor.read_lines(input, arm, threshold) catch e {
     // A stream that breaks off mustn't take a warning with it.
     totals = monitor.finish()
-    if tasks.is_canceled() { return Totals { ..totals, was_interrupted: true } }
+    if is_interrupted() { return Totals { ..totals, was_interrupted: true } }
     fail e
   }
 
@@ -77,6 +77,11 @@ fn Monitor.read_lines(edit self, take input: io.Reader, arm: Arm, threshold: Thr
       and number == Monitor.read_line.calls.size + 1
       and last io.Reader.read_line returned some(latest)
       and line == latest
+  }
+
+  // However slow the lines that have already been read, a signal waits for one of them at most.
+  claim before Monitor.read_line(_, number, _, _, _) {
+    is_interrupted.calls.size == number and last is_interrupted returned false
   }
 
   claim if succeeds {
@@ -199,6 +204,9 @@ spec fn has_reported(ended: Stretch?, run: [FlaggedPose]) -> Bool {
       io.printed() == "".bytes
     }
 }
+
+// A signal only cancels the task at a wait, so this makes one.
+fn is_interrupted() -> Bool { not tasks.yield_now() }
 
 // Writes the line at once, even after a cancel, and fails if it's lost.
 fn print(line: Str) { tasks.uncanceled(forever, () => io.write_stdout("{line}\n")) }
