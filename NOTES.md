@@ -34,6 +34,7 @@
   headings too. A heading may come anywhere, as it does when recordings are joined.
 - States are taken in the stream's order. Times only label them, and are printed as written.
 - A stretch that's open when the stream ends, or when the run stops early, is still reported.
-- After SIGINT, SIGTERM or SIGHUP, the monitor prints its totals and then ends by that signal.
+- After SIGINT, SIGTERM or SIGHUP, the monitor takes no more lines, even those that have already
+  arrived. It prints its totals and then ends by that signal.
 - A recorded file is read as far as it went at the start. To follow one that grows, use a pipe.
 - The geometry has to be in a regular file, since a pipe can't be read again after a crash.

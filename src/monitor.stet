@@ -102,10 +102,13 @@ fn Monitor.read_lines(edit self, take input: io.Reader, arm: Arm, threshold: Thr
   var number = 0
   while input.read_line() is some(line) {
     invariant number == io.Reader.read_line.calls.size and number == Monitor.read_line.calls.size
-    invariant Monitor.read_line never failed
+    invariant number == is_interrupted.calls.size and Monitor.read_line never failed
     invariant @totals.poses == old @totals.poses + Monitor.record.calls.size
     invariant has_findings(@poses) == (has_findings(old @poses) or not is_all_clear())
     invariant @totals.poses == old @totals.poses or Arm.assess called or not is_all_clear()
+
+    // Reading only notices a signal once it has run out of buffered lines.
+    if is_interrupted() { fail io.Error { path: input.name, reason: :canceled } }
 
     number += 1
     @read_line(number, line, arm, threshold)
