@@ -109,6 +109,20 @@ test "a state whose time begins like a heading doesn't pass" with scenarios {
   })
 }
 
+test "a state in another notation, or a message about a lost one, doesn't pass" with scenarios {
+  line = each(
+    "time=2,j1=0,j2=-60,j3=90,j4=-30,j5=0,j6=0",
+    "timeout: no reply from j1, j2, j3, j4, j5, j6, retrying",
+  )
+  with_tool(() => {
+    expect run_command("testdata/ur5.geom", input: state("0", 90) + line) == CommandResult {
+      exit_code: 1,
+      stdout: "unreadable: line 2, the time isn't a number\n",
+      stderr: "poses: 2, not judged: 1, flagged stretches: 0\n",
+    }
+  })
+}
+
 fn refusal(message: Str) -> CommandResult {
   CommandResult { exit_code: 2, stderr: "singularity-monitor: {message}\n" }
 }
