@@ -28,6 +28,29 @@ test "a state or a lost sample isn't taken for a heading" {
   ) fails :bad_time
 }
 
+table Trouble | ending: Str {
+  timeout     | "out"
+  timed_out   | "d out"
+  timer       | "r expired"
+  sync        | "sync lost"
+  error       | "error"
+}
+
+test "a first field that gives a time or reports trouble never makes a heading" (
+  seconds: Finite,
+  trouble: Trouble?,
+  angles: [Finite; 6],
+) {
+  ending = if trouble is some(known) { "{known.ending}" } else { "{seconds}{each("", "s")}" }
+  var line = "{each("time", "Timestamp")}{each("", " ", "_", "=", ": ", " (")}{ending}"
+  has_angles = each(true, false)
+  for i, angle in angles {
+    line.add(if has_angles { ",j{i + 1}={angle}" } else { ",j{i + 1}" })
+  }
+
+  expect parse(line) fails :bad_time
+}
+
 test "anything else that isn't a state is refused" {
   expect parse("0,1,2,3,4,5") fails :wrong_field_count(6)
   expect parse("0,1,2,3,4,5,6,7") fails :wrong_field_count(8)
