@@ -62,6 +62,8 @@ pub fn parse(line: [u8]) -> JointState? {
 // A heading is skipped in silence, so a state whose time is garbled mustn't pass for one, and nor
 // must a lost sample, such as "timeout,nan,nan,nan,nan,nan,nan".
 fn is_heading(content: [u8], fields: [[u8]]) -> Bool {
+  require fields.size > 0
+
   claim if result and not is_numbered_heading(content) {
     content.starts_with_no_case_ascii("time")
       and every i in 1..fields.size { fields[i].trim().to_float() is none }
@@ -69,10 +71,22 @@ fn is_heading(content: [u8], fields: [[u8]]) -> Bool {
 
   if is_numbered_heading(content) { return true }
 
-  content.starts_with_no_case_ascii("time") and every i in 1..fields.size {
+  if not content.starts_with_no_case_ascii("time") or not is_time_name(fields[0]) { return false }
+
+  every i in 1..fields.size {
     name = fields[i].trim()
     not name.is_empty() and name.to_float() is none and every j in 0..i { fields[j].trim() != name }
   }
+}
+
+const separators = ascii_set(" \t_/()[]")
+const time_units: List<Text> = ["", "s", "sec", "secs", "seconds", "ms", "us", "ns"]
+
+// Accepts "time" or "timestamp" and perhaps a unit, as in "Time (s)" or "time_stamp_ms".
+fn is_time_name(field: [u8]) -> Bool {
+  name = field.lower_ascii().filter(byte => not separators.has(byte))
+  unit = name.strip_prefix("timestamp") else name.strip_prefix("time") else return false
+  time_units.any(known => known.bytes == unit)
 }
 
 fn is_numbered_heading(content: [u8]) -> Bool {

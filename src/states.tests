@@ -12,6 +12,12 @@ test "a heading may name its columns in any way" {
     is none
 }
 
+test "the time's column may have a unit" {
+  name = each("time", "Timestamp", "time_stamp")
+  unit = each("", " [s]", "/s", "_sec", "Secs", " (seconds)", "_ms", "_us", " ns ")
+  expect parse("{name}{unit},a,b,c,d,e,f") is none
+}
+
 test "a state or a lost sample isn't taken for a heading" {
   expect parse(
     each(
@@ -23,6 +29,7 @@ test "a state or a lost sample isn't taken for a heading" {
       "time,j1,j2,,j4,j5,j6",
       "timeout,,,,,,",
       "timeout,nan,nan,nan,nan,nan,nan",
+      "time,nan,nan,nan,nan,nan,nan",
       "noon,j1,j2,j3,j4,j5,j6",
     )
   ) fails :bad_time
