@@ -123,6 +123,18 @@ test "a state in another notation, or a message about a lost one, doesn't pass" 
   })
 }
 
+test "a comment that ends with a bare CR doesn't hide the states after it" with scenarios {
+  second_recording = ("# second run\n" + state("1", 0) + state("2", 0)).replace("\n", "\r")
+  with_tool(() => {
+    expect run_command("testdata/ur5.geom", input: state("0", 90) + second_recording)
+      == CommandResult {
+        exit_code: 1,
+        stdout: "unreadable: line 2, expected 7 fields, but found 13\n",
+        stderr: "poses: 2, not judged: 1, flagged stretches: 0\n",
+      }
+  })
+}
+
 fn refusal(message: Str) -> CommandResult {
   CommandResult { exit_code: 2, stderr: "singularity-monitor: {message}\n" }
 }
