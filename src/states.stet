@@ -32,6 +32,11 @@ pub fn parse(line: [u8]) -> JointState? {
         and every i in 1..7 { columns[i].trim().to_float() is none })
   }
 
+  // What an editor shows as a later line is never skipped as part of a comment.
+  claim if succeeds and result is none and line.trim().starts_with("#") {
+    not line.trim().has('\r')
+  }
+
   // A state has the time and the angles that its line gives, in their order.
   claim if succeeds and result is some(state) {
     columns.size == 7 and state.time.bytes == columns[0].trim() and every i in 0..6 {
