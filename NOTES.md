@@ -29,6 +29,8 @@
 - A stretch starts and ends on flagged poses. If several share its worst value, the first is named.
 - A pose that crashed the library isn't tried again.
 - An unreadable line is reported and counted as a pose that wasn't judged, and the stream goes on.
+- A line ends with LF or CR LF. Lines that end with a bare CR are taken as one unreadable line, even
+  if the first is a comment.
 - A heading has seven fields. The first is "time" or "timestamp", in either case, and may have a
   unit (s, sec, secs, seconds, ms, us or ns), as in `Time (s)` or `time_ms`. The other six are
   different names, none empty or a number. `time,1,2,3,4,5,6` and `timestamp,1,2,3,4,5,6` are

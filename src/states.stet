@@ -45,7 +45,7 @@ pub fn parse(line: [u8]) -> JointState? {
   }
 
   content = line.trim()
-  if content.is_empty() or content.starts_with("#") { return none }
+  if content.is_empty() or (content.starts_with("#") and not content.has('\r')) { return none }
 
   fields = content.split(',').list()
   if fields.size != 1 + joint_count { fail Unreadable.wrong_field_count(fields.size) }

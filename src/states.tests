@@ -3,7 +3,14 @@ expect parse("0.10, 1,-2.5 ,3e1,4,5,+6")
 
 test "blank lines, comments and headings hold no state" {
   expect parse(
-    each("", " \t", "# 0,1,2,3,4,5,6", "time,j1,j2,j3,j4,j5,j6", "Timestamp,1,2,3,4,5,6")
+    each(
+      "",
+      " \t",
+      "# note\r",
+      "# 0,1,2,3,4,5,6",
+      "time,j1,j2,j3,j4,j5,j6",
+      "Timestamp,1,2,3,4,5,6",
+    )
   ) is none
 }
 
