@@ -135,6 +135,16 @@ test "a comment that ends with a bare CR doesn't hide the states after it" with 
   })
 }
 
+const byte_order_mark = "\u{feff}"
+
+test "a joined recording may begin with a byte-order mark" with scenarios {
+  input = byte_order_mark + state("1", 90) + byte_order_mark + state("2", 0)
+  with_tool(() => {
+    expect run_command("testdata/ur5.geom", input: input).stdout
+      == "near singular: from 2 s (line 2) to 2 s (line 2), worst 0.000000 at 2 s (line 2)\n"
+  })
+}
+
 fn refusal(message: Str) -> CommandResult {
   CommandResult { exit_code: 2, stderr: "singularity-monitor: {message}\n" }
 }
