@@ -145,6 +145,30 @@ test "a joined recording may begin with a byte-order mark" with scenarios {
   })
 }
 
+table Opening | line: Str {
+  state       | "0,0,-60,90,-30,90,0"
+  heading     | "time,j1,j2,j3,j4,j5,j6"
+  numbers     | "time,1,2,3,4,5,6"
+  comment     | "# cell 4"
+  blank       | ""
+}
+
+data Recording { has_mark: Bool, has_crlf: Bool, opening: Opening }
+
+fn Recording.contents(self) -> Text {
+  text = "{if @has_mark { byte_order_mark } else { "" }}{@opening.line}\n{state("1", 90)}"
+  if @has_crlf { text.replace("\n", "\r\n") } else { text }
+}
+
+test "recordings that pass alone pass when joined" (recordings: [Recording; 3]) with scenarios {
+  poses = 3 + recordings.count(recording => recording.opening is :state)
+  with_tool(() => {
+    joined = recordings.map(recording => recording.contents()).join("")
+    expect run_command("testdata/ur5.geom", input: joined)
+      == CommandResult { stderr: "poses: {poses}, not judged: 0, flagged stretches: 0\n" }
+  })
+}
+
 fn refusal(message: Str) -> CommandResult {
   CommandResult { exit_code: 2, stderr: "singularity-monitor: {message}\n" }
 }
