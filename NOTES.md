@@ -34,7 +34,7 @@
 - A heading has seven fields. The first is "time" or "timestamp", in either case, and may have a
   unit (s, sec, secs, seconds, ms, us or ns), as in `Time (s)` or `time_ms`. The other six are
   different names, none empty or a number. `time,1,2,3,4,5,6` and `timestamp,1,2,3,4,5,6` are
-  headings too. A heading may come anywhere, as it does when recordings are joined.
+  headings too. A heading or a byte-order mark may start any line, as when recordings are joined.
 - States are taken in the stream's order. Times only label them, and are printed as written.
 - A stretch that's open when the stream ends, or when the run stops early, is still reported.
 - After SIGINT, SIGTERM or SIGHUP, the monitor takes no more lines, even those that have already

@@ -19,23 +19,22 @@ pub Unreadable is Shown {
 
 // Returns none for a blank line, a comment or a heading.
 pub fn parse(line: [u8]) -> JointState? {
-  spec columns = line.trim().parts(',')
+  spec written = (if line.starts_with("\u{feff}") { line[3..] } else { line }).trim()
+  spec columns = written.parts(',')
 
   // Only a blank line, a comment or what may be a heading is skipped.
   claim if succeeds and result is none {
-    line.trim().is_empty()
-      or line.trim().starts_with("#")
-      or line.trim().equals_no_case_ascii("time,1,2,3,4,5,6")
-      or line.trim().equals_no_case_ascii("timestamp,1,2,3,4,5,6")
-      or (line.trim().starts_with_no_case_ascii("time")
+    written.is_empty()
+      or written.starts_with("#")
+      or written.equals_no_case_ascii("time,1,2,3,4,5,6")
+      or written.equals_no_case_ascii("timestamp,1,2,3,4,5,6")
+      or (written.starts_with_no_case_ascii("time")
         and columns.size == 7
         and every i in 1..7 { columns[i].trim().to_float() is none })
   }
 
   // What an editor shows as a later line is never skipped as part of a comment.
-  claim if succeeds and result is none and line.trim().starts_with("#") {
-    not line.trim().has('\r')
-  }
+  claim if succeeds and result is none and written.starts_with("#") { not written.has('\r') }
 
   // A state has the time and the angles that its line gives, in their order.
   claim if succeeds and result is some(state) {
@@ -44,7 +43,8 @@ pub fn parse(line: [u8]) -> JointState? {
     }
   }
 
-  content = line.trim()
+  // Each of several joined recordings may begin with a byte-order mark.
+  content = (line.strip_prefix("\u{feff}") else line).trim()
   if content.is_empty() or (content.starts_with("#") and not content.has('\r')) { return none }
 
   fields = content.split(',').list()
