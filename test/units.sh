@@ -33,3 +33,15 @@ not judged: 2 s (line 2), the library's values aren't valid
 not judged: 3 s (line 3), the library's values aren't valid
 END
 test "$(tail -n 1 err)" = 'poses: 3, not judged: 3, flagged stretches: 0'
+
+# Reviews a pose with a nearly straight elbow, on a UR5 whose links are in millimeters and whose
+# reach is $1.
+review_elbow() {
+  sed "s/^reach.*/reach $1/" "$(dirname "$0")/../testdata/ur5_mm.geom" > arm.geom
+  code=0
+  echo 1,0,-60,0.5,-30,90,0 | "$PROGRAM" arm.geom > out 2> err || code=$?
+}
+
+# A data sheet often gives the reach in meters and the links in millimeters.
+review_elbow 0.85
+test "$code" = 2 || { echo "a reach in meters: expected exit code 2, but got $code"; exit 1; }
