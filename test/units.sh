@@ -45,3 +45,13 @@ review_elbow() {
 # A data sheet often gives the reach in meters and the links in millimeters.
 review_elbow 0.85
 test "$code" = 2 || { echo "a reach in meters: expected exit code 2, but got $code"; exit 1; }
+
+# A reach in a smaller unit than the links only adds warnings. One in a larger unit could hide some,
+# so it has to be refused.
+for ratio in 2.54 10 25.4 39.37 100 1000 1e20 1e154; do
+  review_elbow "$(awk "BEGIN { print 850 * $ratio }")"
+  grep -q '^near singular' out || { echo "a reach $ratio times too long lost the warning"; exit 1; }
+
+  review_elbow "$(awk "BEGIN { print 850 / $ratio }")"
+  test "$code" = 2 || { echo "a reach $ratio times too short: exit code $code"; exit 1; }
+done
