@@ -8,7 +8,9 @@
   lengths. So the library multiplies the Jacobian's three rotation rows by the reach. Its values
   differ from those of an unweighted Jacobian, though both are zero at the same poses.
 - **What's the reach, and what's the threshold?** The geometry file states the reach, as a data
-  sheet does. It isn't compared with the links, so one that's in another unit isn't noticed. The
+  sheet does. One that's too long adds warnings, and one that's too short hides some. It's refused
+  if it's shorter than a link's A, which catches a wrong unit on the usual arms, but not a small
+  error or an arm whose lengths are all in D. Should it be worked out from the links instead? The
   threshold is an option, and its default of 0.02 is a guess.
 - **Should a live stream warn as a stretch begins?** A stretch is reported once, with its end and
   its worst value, so nothing is printed until it ends.

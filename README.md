@@ -27,7 +27,8 @@ the totals, and a trace of each crash.
 
 **The geometry file** has a line `reach LENGTH`, and six lines `joint A ALPHA D OFFSET LOW HIGH`
 from the base outward: standard Denavit-Hartenberg parameters, and then the joint's limits. Angles
-are in degrees, and lengths are in any one unit. See [testdata/ur5.geom](testdata/ur5.geom).
+are in degrees, and lengths are in any one unit. A file with an A that's longer than the reach is
+refused. See [testdata/ur5.geom](testdata/ur5.geom).
 
 **A joint state** is a line with a time in seconds and six angles in degrees, with commas between
 them. Blank lines, `#` comments and a heading such as `time,j1,j2,j3,j4,j5,j6` are skipped.

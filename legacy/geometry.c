@@ -68,6 +68,16 @@ static const char *read_line(draft *arm, char *line, size_t size) {
   return "expected reach or joint";
 }
 
+/* No arm has a link that's longer than its reach. This leaves out D, which can be any size, as in
+ * a pedestal or a calibrated pair of nearly parallel axes. */
+static int links_fit_reach(const manip_model *model) {
+  int i;
+  for (i = 0; i < MANIP_JOINTS; i++) {
+    if (fabs(model->joints[i].a) > model->reach) return 0;
+  }
+  return 1;
+}
+
 /* Returns 0 on failure, with the reason in error. */
 static int read_file(draft *arm, FILE *file, char *error, size_t error_size) {
   char *line = NULL;
@@ -90,6 +100,8 @@ static int read_file(draft *arm, FILE *file, char *error, size_t error_size) {
     snprintf(error, error_size, "expected six joints, but found %d", arm->joint_count);
   } else if (arm->model.reach == 0) {
     snprintf(error, error_size, "the reach is missing");
+  } else if (!links_fit_reach(&arm->model)) {
+    snprintf(error, error_size, "a link is longer than the reach. Are they in the same unit?");
   } else {
     is_complete = 1;
   }

@@ -22,6 +22,7 @@ typedef struct {
 
 /* Builds a model from a geometry file, which has one "reach LENGTH" line and six lines of
  * "joint A ALPHA D OFFSET LOW HIGH", from the base outward. A # begins a comment.
+ * No A may be longer than the reach.
  * On failure, returns NULL and writes the reason to error.
  */
 manip_model *manip_load(const char *path, char *error, size_t error_size);

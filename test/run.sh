@@ -26,11 +26,16 @@ expect_refusal_after() {
 { printf '\357\273\277'; sed 's/$/\r/' good.geom; } > windows.geom
 "$PROGRAM" windows.geom states.csv
 
+# A link may be as long as the reach, and a pedestal longer.
+sed 's/0.85/0.425/; s/0.089159/3/' good.geom > tall.geom
+"$PROGRAM" tall.geom states.csv
+
 expect_refusal_after 'd' 'expected six joints, but found 0'
 expect_refusal_after '$p' 'line 11: there are more than six joints'
 expect_refusal_after '2d' 'the reach is missing'
 expect_refusal_after '2p' 'line 3: the reach is given twice'
 expect_refusal_after '2s/0.85/0/' 'line 2: the reach must be above 0'
+expect_refusal_after '2s/0.85/0.424/' 'a link is longer than the reach. Are they in the same unit?'
 expect_refusal_after '2s/0.85/nan/' 'line 2: expected reach LENGTH'
 expect_refusal_after '2s/0.85/0.85m/' 'line 2: expected reach LENGTH'
 expect_refusal_after '2s/0.85/0\x00.85/' "line 2: there's a zero byte"
