@@ -14,6 +14,10 @@ import ./verdicts { Threshold }
 // Every pose reaches the library by way of the check of its limits.
 claim never uses Manipulability.singular_values except [Arm.assess]
 
+// Only the monitor's loop reads from the stream, and it reads whole lines.
+claim never uses io.Reader.read_line except [monitor.follow]
+claim never uses Stdin except [io.reader_or_stdin, io.Reader.read_line]
+
 // Warns where a six-joint arm passes near a singular pose.
 data Options {
   geometry: cli.File,           // the arm's geometry file
@@ -79,6 +83,10 @@ fn watch(arm: Arm, options: Options) -> Outcome {
 
 fn run(options: Options) -> Outcome {
   claim is_earned(result.exit_code)
+
+  // The report has nothing in it but the findings of one pass over the stream.
+  claim never uses Stdout except [monitor.follow]
+  claim monitor.follow.calls.size <= 1
 
   arm = Arm.load(grants.readable(options.geometry.path())) catch e {
     return give_up("{options.geometry.text()}: {e.message}")

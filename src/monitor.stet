@@ -48,6 +48,14 @@ pub fn follow(take input: io.Reader, arm: Arm, threshold: Threshold) -> Totals {
   claim Monitor.finish.calls.size == 1
   claim before Monitor.record(_, _, _) { not Monitor.finish called }
 
+  // Every pose comes from a line, so a stretch can't be split by a clear one that was made up.
+  claim never uses Monitor.record except [Monitor.read_line]
+  claim never uses Monitor.read_line except [Monitor.read_lines]
+
+  // The lines are all read by one loop.
+  claim never uses io.Reader.read_line except [Monitor.read_lines]
+  claim Monitor.read_lines.calls.size == 1
+
   // No pose is left out of the totals, and nothing is printed but the findings that they count.
   claim if succeeds { result.poses == Monitor.record.calls.size }
   claim never uses Stdout except [Monitor.record, Monitor.finish]
