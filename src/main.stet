@@ -45,6 +45,9 @@ fn summarize(totals: Totals) -> Outcome {
   claim (result is :all_clear)
     == (totals.poses > 0 and not totals.was_interrupted and totals.unjudged + totals.stretches == 0)
 
+  // A whole stream that has poses always gets a verdict.
+  claim (result is :incomplete) == (totals.poses == 0 or totals.was_interrupted)
+
   if totals.poses == 0 { return give_up("the stream has no joint states") }
 
   Log.line(

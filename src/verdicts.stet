@@ -26,6 +26,14 @@ pub fn breaches(geometry: Geometry, angles: Angles) -> List<Breach> {
       == not (geometry.joints[i].low <= angles[i] <= geometry.joints[i].high)
   }
 
+  // Each has its own joint's angle and limits.
+  claim every breach in result {
+    1 <= breach.joint <= joint_count
+      and identical(breach.angle, angles[breach.joint - 1])
+      and identical(breach.low, geometry.joints[breach.joint - 1].low)
+      and identical(breach.high, geometry.joints[breach.joint - 1].high)
+  }
+
   var found = List<Breach>()
   for i, joint in geometry.joints {
     if not (joint.low <= angles[i] <= joint.high) {
