@@ -14,6 +14,16 @@
   threshold is an option, and its default of 0.02 is a guess.
 - **Should a live stream warn as a stretch begins?** A stretch is reported once, with its end and
   its worst value, so nothing is printed until it ends.
+- **What about the motion between two states?** Only the states are judged, so a wrist that steps
+  from 5 to -5 degrees crosses a singular pose with no warning. The monitor could interpolate, or
+  warn of long steps.
+- **Should a heading's names count?** They're ignored. The columns are always taken as seconds and
+  then degrees from the base outward, even under `time_ms` or `time,elbow,shoulder,…`. The monitor
+  could refuse a heading that names another unit or order.
+- **Can a last line with no line end be trusted?** It's judged, since many files end that way. But
+  if its writer died partway, joint 6 may be read as 40 where it was 400, and pass its limits.
+- **Should a half turn be judged?** It always crashes the library, so such a pose is never judged.
+  The monitor could try again a hair to one side.
 
 ## Rules that must always hold
 1. A pose is flagged exactly when its smallest singular value, divided by the reach, is below the
@@ -36,7 +46,9 @@
 - A heading has seven fields. The first is "time" or "timestamp", in either case, and may have a
   unit (s, sec, secs, seconds, ms, us or ns), as in `Time (s)` or `time_ms`. The other six are
   different names, none empty or a number. `time,1,2,3,4,5,6` and `timestamp,1,2,3,4,5,6` are
-  headings too. A heading or a byte-order mark may start any line, as when recordings are joined.
+  headings too.
+- A heading may come anywhere, and a byte-order mark may start any line, as they do when recordings
+  are joined.
 - States are taken in the stream's order. Times only label them, and are printed as written.
 - A stretch that's open when the stream ends, or when the run stops early, is still reported.
 - After SIGINT, SIGTERM or SIGHUP, the monitor takes no more lines, even those that have already

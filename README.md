@@ -24,6 +24,7 @@ the totals, and a trace of each crash.
 | 0 | Every pose was judged, and none was flagged. |
 | 1 | Some pose was flagged or wasn't judged. |
 | 2 | The review is incomplete: a bad option or file, no states, a failed rebuild or lost output. |
+| 101 | The monitor itself failed, and the report may lack its last stretch. |
 
 **The geometry file** has a line `reach LENGTH`, and six lines `joint A ALPHA D OFFSET LOW HIGH`
 from the base outward: standard Denavit-Hartenberg parameters, and then the joint's limits. Angles
@@ -34,7 +35,8 @@ refused. See [testdata/ur5.geom](testdata/ur5.geom).
 them. Blank lines, `#` comments and a heading such as `time,j1,j2,j3,j4,j5,j6` are skipped.
 
 **The library,** in legacy/, runs in a sandboxed process. It crashes when a joint's angle plus its
-offset is a half turn, such as 180 or -180. Such a pose is reported as not judged.
+offset is a half turn, such as 180 or -180. Such a pose is reported as not judged, and takes about
+12 ms, so the monitor falls behind a fast live stream while a joint rests there.
 
 ## What's proved
 
@@ -44,16 +46,20 @@ about a run that's killed, or that ends in a panic.
 - **The exit code** of a review is 0 only if the input was read to its end, had a pose, had no
   unreadable line, and every pose was judged clear. It's 1 only if the input was read to its end,
   some pose wasn't clear or some line was unreadable, and every finding was written. That a good
-  run doesn't give up with 2 is only tested.
-- **Lines** are taken once each, in order, and a state has the time and the angles on its line. A
-  line is only skipped if it's blank, is a `#` comment, or has the shape of a heading: it begins
-  with "time" and has no number in place of an angle, or it just numbers the joints from 1 to 6.
-  Accepting every well-formed state, and telling a heading from a lost sample such as
-  `timeout,,,,,,`, are only tested.
+  run doesn't give up with 2 is only tested. A file's end is where it was when the run began.
+- **Lines** are read by one loop and taken once each, in order, and a state has the time and the
+  angles on its line. A line is only skipped if it's blank, is a `#` comment with no CR in it, or
+  has the shape of a heading: it begins with "time" and has no number in place of an angle, or it
+  just numbers the joints from 1 to 6. Accepting every well-formed state, telling a heading from a
+  lost sample such as `timeout,,,,,,`, and leaving the reader's buffer alone between lines, are only
+  tested.
+- **Before each line,** the monitor asks whether it has been interrupted, and only goes on if it
+  hasn't. That a signal changes the answer is only tested.
 - **A pose that's judged** is flagged exactly when the smallest value that the library gave for it,
   divided by the reach, is below the threshold in the options.
 - **A state gets the verdict "outside limits"** exactly when one of its angles is outside its joint's
-  limits, and the library is never asked about such a state.
+  limits, and the library is never asked about such a state. The verdict has each such joint, with
+  its angle and its limits.
 - **Any other state** is put to the library, and only goes unjudged if that call fails. The proof
   stops at `Arm.ask_library`, the one line that makes the call. That it only fails on a crash or on
   invalid values, and which of the two is reported, are only tested.
@@ -63,6 +69,7 @@ about a run that's killed, or that ends in a panic.
   named, and the count of poses not judged inside it, are only tested.
 - **Each pose that isn't judged is printed once,** unless the write fails, on a line that says so and
   gives its line number. The rest of that line is only tested.
+- **Nothing else** goes to standard output during a review.
 - **The totals** count the poses, those not judged and the stretches. Their line on standard error
   is only tested.
 - **After a pose is reported as a crash,** the next line isn't taken until a call on the model has
