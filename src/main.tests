@@ -98,6 +98,29 @@ test "an unreadable line is reported, and the stretch goes on" with scenarios {
   })
 }
 
+test "a clean recording passes under a numbered heading" with scenarios {
+  input = "time, 1, 2, 3, 4, 5, 6\n" + state("0", 90) + "Time (s),1,2,3,4,5,6\n" + state("1", 90)
+  with_tool(() => {
+    expect run_command("testdata/ur5.geom", input: input)
+      == CommandResult { stderr: "poses: 2, not judged: 0, flagged stretches: 0\n" }
+  })
+}
+
+test "a numbered heading has to name the time, and have its numbers in order" with scenarios {
+  input = "time, 2, 1, 3, 4, 5, 6\ntimeout, 1, 2, 3, 4, 5, 6\n" + state("0", 90)
+  with_tool(() => {
+    expect run_command("testdata/ur5.geom", input: input) == CommandResult {
+      exit_code: 1,
+      stdout: """
+        unreadable: line 1, the time isn't a number
+        unreadable: line 2, the time isn't a number
+
+        """,
+      stderr: "poses: 3, not judged: 2, flagged stretches: 0\n",
+    }
+  })
+}
+
 test "a state whose time begins like a heading doesn't pass" with scenarios {
   with_tool(() => {
     expect run_command("testdata/ur5.geom", input: state("0", 90) + state("timeout", 0))
