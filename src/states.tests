@@ -25,6 +25,47 @@ test "the time's column may have a unit" {
   expect parse("{name}{unit},a,b,c,d,e,f") is none
 }
 
+table TimeName | written: Str {
+  time         | "time"
+  capitals     | "TIME"
+  timestamp    | "Timestamp"
+  seconds      | "Time (s)"
+  two_words    | "time_stamp_ms"
+}
+
+table Padding | written: Str {
+  nothing     | ""
+  space       | " "
+  mixed       | "\t  "
+}
+
+// Joins seven fields, with padding before and after each.
+fn padded_line(fields: [Text], paddings: [(Padding, Padding); 7]) -> Text {
+  var padded = List<Text>()
+  for i, (left, right) in paddings { padded.push("{left.written}{fields[i]}{right.written}") }
+  padded.join(",")
+}
+
+test "a heading is skipped however it names the time, labels the joints and spaces its fields" (
+  name: TimeName,
+  paddings: [(Padding, Padding); 7],
+) {
+  prefix = each("", "j", "Axis ")
+  var fields: List<Text> = [name.written]
+  for joint in 1..=6 { fields.push("{prefix}{joint}") }
+  expect parse(padded_line(fields, paddings)) is none
+}
+
+test "a line that numbers any joint wrongly isn't a heading" (
+  name: TimeName,
+  paddings: [(Padding, Padding); 7],
+) {
+  var fields: List<Text> = [name.written, "1", "2", "3", "4", "5", "6"]
+  joint = each(1..7)
+  fields[joint] = each("{joint - 1}", "{joint + 1}", "{joint}0", "{joint}.0", "j{joint}", "")
+  expect parse(padded_line(fields, paddings)) fails :bad_time
+}
+
 test "a state or a lost sample isn't taken for a heading" {
   expect parse(
     each(
