@@ -43,8 +43,8 @@
 - A last line with no line end is judged as written.
 - A heading has seven fields. The first is "time" or "timestamp", in either case, and may have a
   unit (s, sec, secs, seconds, ms, us or ns), as in `Time (s)` or `time_ms`. The other six are
-  different names, none empty or a number. `time,1,2,3,4,5,6` and `timestamp,1,2,3,4,5,6` are
-  headings too.
+  different names, none empty or a number, or else they're 1 to 6 in that order. Spaces around a
+  field don't count.
 - A heading's names and units are ignored.
 - A heading may come anywhere, and a byte-order mark may start any line, as they do when recordings
   are joined.

@@ -26,11 +26,11 @@ pub fn parse(line: [u8]) -> JointState? {
   claim if succeeds and result is none {
     written.is_empty()
       or written.starts_with("#")
-      or written.equals_no_case_ascii("time,1,2,3,4,5,6")
-      or written.equals_no_case_ascii("timestamp,1,2,3,4,5,6")
       or (written.starts_with_no_case_ascii("time")
         and columns.size == 7
-        and every i in 1..7 { columns[i].trim().to_float() is none })
+        and is_time_name(columns[0])
+        and (every i in 1..7 { columns[i].trim().to_float() is none }
+          or every i in 1..7 { columns[i].trim() == [u8('0' + i)] }))
   }
 
   // What an editor shows as a later line is never skipped as part of a comment.
@@ -67,16 +67,18 @@ pub fn parse(line: [u8]) -> JointState? {
 // A heading is skipped in silence, so a state whose time is garbled mustn't pass for one, and nor
 // must a lost sample, such as "timeout,nan,nan,nan,nan,nan,nan".
 fn is_heading(content: [u8], fields: [[u8]]) -> Bool {
-  require fields.size > 0
+  require fields.size == 1 + joint_count
 
-  claim if result and not is_numbered_heading(content) {
+  claim if result {
     content.starts_with_no_case_ascii("time")
-      and every i in 1..fields.size { fields[i].trim().to_float() is none }
+      and is_time_name(fields[0])
+      and (every i in 1..fields.size { fields[i].trim().to_float() is none }
+        or every i in 1..fields.size { fields[i].trim() == [u8('0' + i)] })
   }
 
-  if is_numbered_heading(content) { return true }
-
   if not content.starts_with_no_case_ascii("time") or not is_time_name(fields[0]) { return false }
+
+  if every i in 1..fields.size { fields[i].trim() == [u8('0' + i)] } { return true }
 
   every i in 1..fields.size {
     name = fields[i].trim()
@@ -92,9 +94,4 @@ fn is_time_name(field: [u8]) -> Bool {
   name = field.lower_ascii().filter(byte => not separators.has(byte))
   unit = name.strip_prefix("timestamp") else name.strip_prefix("time") else return false
   time_units.any(known => known.bytes == unit)
-}
-
-fn is_numbered_heading(content: [u8]) -> Bool {
-  content.equals_no_case_ascii("time,1,2,3,4,5,6")
-    or content.equals_no_case_ascii("timestamp,1,2,3,4,5,6")
 }
