@@ -11,8 +11,7 @@ Build it with `stet release -o out/singularity-monitor`, which needs a C compile
 folder out/ together.
 
     $ out/singularity-monitor testdata/ur5.geom testdata/wrist_pass.csv 2> log.txt
-    not judged: 0.2 s (line 4), the library crashed
-    near singular: from 0.1 s (line 3) to 0.4 s (line 6), worst 0.002257 at 0.3 s (line 5), with 1 pose not judged
+    near singular: from 0.1 s (line 3) to 0.4 s (line 6), worst 0.002257 at 0.3 s (line 5)
     outside limits: 0.6 s (line 8), joint 3 is at 172 (limits -170 to 170)
 
 Without the second file it reads standard input, and prints each stretch as it ends. Ctrl-C reports
@@ -35,8 +34,9 @@ refused. See [testdata/ur5.geom](testdata/ur5.geom).
 them. Blank lines, `#` comments and a heading such as `time,j1,j2,j3,j4,j5,j6` are skipped.
 
 **The library,** in legacy/, runs in a sandboxed process. It crashes when a joint's angle plus its
-offset is a half turn, such as 180 or -180. Such a pose is reported as not judged, and takes about
-12 ms, so the monitor falls behind a fast live stream while a joint rests there.
+offset is a half turn, such as 180 or -180. The monitor then rebuilds the model, and judges the pose
+by a second try, with a millionth of a degree added to each angle. It's reported as not judged if
+that fails too, or if the scaled value is within 0.000001 of the threshold.
 
 ## What's proved
 

@@ -1,5 +1,6 @@
 // The arm that's being monitored. It's the only way from a joint state to the library.
 
+import arrays
 import grants
 import reopen
 import runtime
@@ -32,43 +33,102 @@ spec fn is_within_limits(geometry: Geometry, angles: Angles) -> Bool {
   }
 }
 
+spec fn is_moved(asked: Angles, own: Angles) -> Bool {
+  every i in 0..joint_count { identical(asked[i], own[i] + 0.000001) }
+}
+
+// Fails with RebuildFailed if the pose crashed the library, and the model couldn't be rebuilt.
 pub fn Arm.assess(self, angles: Angles, threshold: Threshold) -> Verdict {
   // A state outside its limits is reported as such, and never reaches the library.
   claim if succeeds {
     (result is :unjudged(:outside_limits(_))) == not is_within_limits(@geometry, angles)
   }
 
-  claim before Manipulability.singular_values(_, asked) { is_within_limits(@geometry, asked) }
+  claim before Manipulability.singular_values(_, _) { is_within_limits(@geometry, angles) }
 
-  // A verdict comes from the library's answer about these angles, and this arm's reach.
+  // A verdict comes from the library's answer about this pose, and this arm's reach. Moved angles
+  // only settle a pose that crashes the library, and never a borderline one.
   claim if succeeds and result is not :unjudged(_) {
     any Manipulability.singular_values(_, asked) returned values {
-      identical(asked, angles) and verdicts.is_right(result, values, @geometry.reach, threshold)
+      verdicts.is_right(result, values, @geometry.reach, threshold)
+        and (identical(asked, angles)
+          or (is_moved(asked, angles)
+            and Arm.try_angles(angles: angles) returned :crashed
+            and not verdicts.is_borderline(values, @geometry.reach, threshold)))
     }
   }
 
-  // A pose inside its limits is always put to the library, and only goes unjudged if that fails.
-  claim if is_within_limits(@geometry, angles) { Arm.ask_library(angles: angles) called }
-  claim if succeeds {
-    (result is :unjudged(:library_crashed | :invalid_values)) == (Arm.ask_library failed _)
+  // A pose is tried at its own angles first. Only a crash earns it a second try, and no more.
+  claim before Arm.try_angles(_, tried) {
+    if Arm.try_angles never called {
+      identical(tried, angles)
+    } else {
+      Arm.try_angles.calls.size == 1
+        and Arm.try_angles returned :crashed
+        and is_moved(tried, angles)
+    }
+  }
+
+  // A pose inside its limits is always tried, and only goes unjudged if its last try calls for
+  // that.
+  claim if is_within_limits(@geometry, angles) { Arm.try_angles called }
+  claim if succeeds and is_within_limits(@geometry, angles) {
+    last Arm.try_angles returned answer and match (Arm.try_angles.calls.size, answer) {
+      (1, :valid(_)) => result is not :unjudged(_)
+      (1, :invalid) => result is :unjudged(:invalid_values)
+      (1, :crashed) => false
+      (_, :valid(values)) if not verdicts.is_borderline(values, @geometry.reach, threshold) =>
+        result is not :unjudged(_)
+      else => result is :unjudged(:library_crashed)
+    }
   }
 
   claim if succeeds { result is not :unjudged(:unreadable(_)) }
-
-  // A pose that crashed the library isn't tried again.
-  claim Arm.ask_library.calls.size <= 1
+  claim fails == (Arm.try_angles failed _)
+  claim never uses Arm.ask_library except [Arm.try_angles]
   claim never uses Manipulability.singular_values except [Arm.ask_library]
-
-  // A panic in the library never ends the stream, though a cancel does.
-  claim if fails {
-    any Arm.ask_library failed stop { stop.reason is not :panic }
-  }
 
   breaches = verdicts.breaches(@geometry, angles)
   if not breaches.is_empty() { return :unjudged(:outside_limits(breaches)) }
 
-  values = @ask_library(angles) catch stop { return :unjudged(reason_for(stop)) }
-  verdicts.judge(values, @geometry.reach, threshold)
+  match @try_angles(angles) {
+    :valid(values) => verdicts.judge(values, @geometry.reach, threshold)
+    :invalid => :unjudged(:invalid_values)
+    :crashed => match @try_angles(moved(angles)) {
+      :valid(values) => verdicts.judge_moved(values, @geometry.reach, threshold)
+      :invalid | :crashed => :unjudged(:library_crashed)
+    }
+  }
+}
+
+fn moved(angles: Angles) -> Angles { arrays.map(angles, angle => angle + 0.000001) }
+
+type Answer = valid(SingularValues) | invalid | crashed
+
+// Leaves the model ready for the next try, or else fails.
+fn Arm.try_angles(self, angles: Angles) -> Answer {
+  // The library is asked once, and there are only no values if that fails.
+  claim Arm.ask_library(angles: angles) called and Arm.ask_library.calls.size <= 1
+  claim if succeeds { (result is not :valid(_)) == (Arm.ask_library failed _) }
+  claim if succeeds { (result is :crashed) == (is_crash returned true) }
+
+  // After a crash, the model is rebuilt.
+  claim if succeeds {
+    after is_crash returned true { Arm.rebuild returned _ }
+  }
+
+  // A panic in the library never ends the stream, though a cancel or a failed rebuild does.
+  claim if fails {
+    Arm.rebuild failed _ or any Arm.ask_library failed stop { stop.reason is not :panic }
+  }
+
+  values = @ask_library(angles) catch stop {
+    if not is_crash(stop) { return :invalid }
+    @rebuild()
+    return :crashed
+  }
+
+  :valid(values)
 }
 
 // Keep this to the one call. A proof takes an isolated call to be able to stop at any point, so it
@@ -78,17 +138,15 @@ fn Arm.ask_library(self, angles: Angles) -> SingularValues {
 }
 
 // A crash and an answer that breaks a guarded claim both arrive as panics.
-fn reason_for(stop: tasks.StopReport) -> Reason {
-  claim if succeeds { result is :library_crashed | :invalid_values }
-
+fn is_crash(stop: tasks.StopReport) -> Bool {
   if stop.reason is not :panic { fail stop }
   details = runtime.last_stop() else panic("a stopped call has details")
-  if details.kind == "Ensures" { :invalid_values } else { :library_crashed }
+  details.kind != "Ensures"
 }
 
-// Rebuilds the model after a crash. Left to the next pose, a rebuild that failed would look like
+// Rebuilds the model after a crash. Left to the next try, a rebuild that failed would look like
 // one more crash.
-pub fn Arm.rebuild(self) {
+fn Arm.rebuild(self) {
   claim if succeeds { Manipulability.touch returned _ }
 
   tasks.isolated(() => @model.touch()) catch stop {

@@ -15,6 +15,7 @@ test "values that are negative, out of order or not finite are never judged" {
     )
   )
   expect arm.assess(bent, 0.02) == :unjudged(:invalid_values)
+  expect Manipulability.singular_values.calls.size == 1
   expect arm.assess(bent, 0.02) == :clear
 }
 

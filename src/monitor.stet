@@ -2,7 +2,7 @@
 
 import io
 import tasks
-import ./arm { Arm }
+import ./arm { Arm, RebuildFailed }
 import ./history { Pose, has_findings, open_run, stretch_count, unjudged_count }
 import ./report
 import ./states
@@ -125,7 +125,7 @@ fn Monitor.read_lines(edit self, take input: io.Reader, arm: Arm, threshold: Thr
 
 fn Monitor.read_line(edit self, number: Int, line: [u8], arm: Arm, threshold: Threshold) {
   // Each line that isn't skipped is recorded once, at its own place, and with the arm's verdict on
-  // its own angles.
+  // its own angles. If the model couldn't be rebuilt, it's recorded as a crash.
   claim if succeeds {
     Monitor.record.calls.size == if states.parse(line) returns none { 0 } else { 1 }
   }
@@ -134,8 +134,12 @@ fn Monitor.read_line(edit self, number: Int, line: [u8], arm: Arm, threshold: Th
     place.line == number
       and if states.parse(line) returns some(state) {
         place.time == state.time
-          and any Arm.assess(_, angles, _) returned answer {
-            identical(angles, state.angles) and identical(answer, verdict)
+          and if Arm.assess failed _ {
+            verdict is :unjudged(:library_crashed)
+          } else {
+            any Arm.assess(_, angles, _) returned answer {
+              identical(angles, state.angles) and identical(answer, verdict)
+            }
           }
       } else {
         verdict is :unjudged(:unreadable(_))
@@ -147,19 +151,24 @@ fn Monitor.read_line(edit self, number: Int, line: [u8], arm: Arm, threshold: Th
     has_findings(@poses) == (has_findings(old @poses) or not is_all_clear())
   }
 
-  // After a crash, the model is rebuilt before the next line, or else the stream stops.
-  claim if succeeds {
-    after Arm.assess returned :unjudged(:library_crashed) { Arm.rebuild returned _ }
-  }
+  // However often a pose crashes the library, it's recorded once, even if a rebuild fails. That
+  // failure stops the stream.
+  claim Monitor.record.calls.size <= 1 and Arm.assess.calls.size <= 1
+  claim not Arm.assess failed RebuildFailed(_) or Monitor.record called
+  claim if succeeds { Arm.assess never failed }
 
   parsed = states.parse(line) catch problem {
     return @record(Place { line: number, time: "" }, :unjudged(:unreadable(problem)))
   }
 
   if parsed is some(state) {
-    verdict = arm.assess(state.angles, threshold)
-    @record(Place { line: number, time: state.time }, verdict)
-    if verdict is :unjudged(:library_crashed) { arm.rebuild() }
+    place = Place { line: number, time: state.time }
+    verdict = arm.assess(state.angles, threshold) catch RebuildFailed(failure) {
+      @record(place, :unjudged(:library_crashed))
+      fail failure
+    }
+
+    @record(place, verdict)
   }
 }
 

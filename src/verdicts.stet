@@ -72,3 +72,27 @@ pub fn judge(values: SingularValues, reach: Reach, threshold: Threshold) -> Verd
   scaled = values[joint_count - 1] / reach
   if scaled < threshold { :flagged(scaled) } else { :clear }
 }
+
+// Whether the scaled smallest value is within a millionth of the threshold, on either side.
+pub spec fn is_borderline(values: SingularValues, reach: Reach, threshold: Threshold) -> Bool {
+  -0.000001 <= values[5] / reach - threshold <= 0.000001
+}
+
+// Judges a pose by the values at its moved angles. They're a hair off its own, so they can't settle
+// it if they're that near the threshold.
+pub fn judge_moved(values: SingularValues, reach: Reach, threshold: Threshold) -> Verdict {
+  require every value in values { value >= 0.0 and value.is_finite() }
+  require every i in 1..joint_count { values[i - 1] >= values[i] }
+
+  claim if is_borderline(values, reach, threshold) {
+    result is :unjudged(:library_crashed)
+  } else {
+    is_right(result, values, reach, threshold)
+  }
+
+  if (values[joint_count - 1] / reach).is_near(threshold, 0.000001) {
+    return :unjudged(:library_crashed)
+  }
+
+  judge(values, reach, threshold)
+}

@@ -13,6 +13,17 @@ test "only a threshold of 0 lets a singular pose pass" {
   expect judge([0.0; 6], 1.0, 0.0) == :clear
 }
 
+test "moved angles don't settle a pose within a millionth of the threshold" {
+  for scaled in [0.2499991, 0.25, 0.2500009] {
+    expect judge_moved([4.0 * scaled; 6], 4.0, 0.25) == :unjudged(:library_crashed)
+  }
+
+  expect judge_moved([4.0 * 0.2499989; 6], 4.0, 0.25) == :flagged(0.2499989)
+  expect judge_moved([4.0 * 0.2500011; 6], 4.0, 0.25) == :clear
+  expect judge_moved([0.000001; 6], 1.0, 0.0) == :unjudged(:library_crashed)
+  expect judge_moved([0.0; 6], 1.0, 0.000001) == :unjudged(:library_crashed)
+}
+
 test "each joint is held to its own limits, which are inclusive" {
   joint = Joint { a: 1.0, alpha: 0.0, d: 0.0, offset: 45.0, low: -90.0, high: 120.0 }
   var geometry = Geometry { reach: 6.0, joints: [joint; 6] }

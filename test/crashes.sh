@@ -5,13 +5,15 @@ set -eu
 geometry="$(dirname "$0")/../testdata/ur5.geom"
 
 # Prints a state, given its time and the angles of the last two joints.
-state() { echo "$1,0,-60,90,-30,$2,$3"; }
+state() { echo "$1,$first_joint,-60,90,-30,$2,$3"; }
 
 expect_code() {
   test "$code" = "$1" || { echo "expected exit code $1, but got $code: $(cat out err)"; exit 1; }
 }
 
-# Crashes come first, just before a stretch, twice inside it, just after it, and last.
+# Crashes come first, just before a stretch, twice inside it, just after it, and last. The first joint
+# is a millionth of a degree short of a half turn, so each second try crashes too.
+first_joint=179.999999
 {
   state 1 90 180; state 2 90 0; state 3 1 180; state 4 1 0; state 5 1 180; state 6 1 -180
   state 7 0 0; state 8 1 180; state 9 90 0; state 10 1 0; state 11 1 180
@@ -60,5 +62,6 @@ END
 
 change_a_link() { sed s/0.425/0.525/ "$geometry" > arm.geom; }
 
+first_joint=0
 expect_no_rebuild_after change_a_link
 expect_no_rebuild_after rm arm.geom

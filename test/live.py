@@ -81,7 +81,7 @@ assert monitor.wait() == -signal.SIGTERM
 
 # A signal ends the run at once, even with thousands of crashing poses already read. Going through
 # them would outlast the grace period, and the program would be killed with its stretch unreported.
-crashing = "".join(f"{line},0,-60,90,-30,0,180\n" for line in range(10_001, 20_000))
+crashing = "".join(f"{line},179.999999,-60,90,-30,0,180\n" for line in range(10_001, 20_000))
 Path("parked.csv").write_text("".join(state(line, 0) for line in range(1, 10_001)) + crashing)
 monitor = start("parked.csv", stderr=subprocess.DEVNULL)
 assert monitor.stdout.readline().startswith("not judged: 10001 s")

@@ -84,7 +84,23 @@ def random_pose(rng, joints):
         *_, offset, low, high = joints[joint]
         if rng.random() < 0.25:
             angles[joint] = rng.choice([low, high, low - 1, high + 1, 180 - offset])
+    if rng.random() < 0.05:
+        for joint, angle in zip(rng.sample(range(6), 2), (180, 180 - 1e-6)):
+            angles[joint] = angle - joints[joint][3]
     return angles
+
+
+def crashes(joints, angles):
+    return any(abs((angle + joint[3]) % 360 - 180) < 1e-12 for angle, joint in zip(angles, joints))
+
+
+def settled_value(reach, joints, angles):
+    """The value that a pose is judged by, or None if it's reported as a crash."""
+    if not crashes(joints, angles):
+        return scaled_smallest(reach, joints, angles)
+    moved = [angle + 1e-6 for angle in angles]
+    value = scaled_smallest(reach, joints, moved)
+    return None if crashes(joints, moved) or abs(value - THRESHOLD) <= 1e-6 else value
 
 
 def expected_report(reach, joints, poses):
@@ -111,9 +127,9 @@ def expected_report(reach, joints, poses):
         ]
         if outside:
             lines.append(f"outside limits: {place(line)}, {', '.join(outside)}")
-        elif any((angle + joint[3]) % 360 == 180 for angle, joint in zip(angles, joints)):
+        elif (value := settled_value(reach, joints, angles)) is None:
             lines.append(f"not judged: {place(line)}, the library crashed")
-        elif (value := scaled_smallest(reach, joints, angles)) < THRESHOLD:
+        elif value < THRESHOLD:
             flagged[line] = value
         else:
             end_stretch()

@@ -34,6 +34,11 @@ not judged: 3 s (line 3), the library's values aren't valid
 END
 test "$(tail -n 1 err)" = 'poses: 3, not judged: 3, flagged stretches: 0'
 
+# A pose whose second try gets such an answer is still reported as a crash.
+code=0
+echo 1,0,-60,90,-30,90,180 | "$PROGRAM" arm.geom > out 2> err || code=$?
+test "$code: $(cat out)" = '1: not judged: 1 s (line 1), the library crashed'
+
 # Reviews a pose with a nearly straight elbow, on a UR5 whose links are in millimeters and whose
 # reach is $1.
 review_elbow() {
