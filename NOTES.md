@@ -37,6 +37,7 @@
   a crash and the run stops.
 - A joint at a half turn only costs a crash the first time. After that, the library isn't asked about
   angles, a pose's own or moved ones, that put that joint at a half turn. They count as a crash.
+  Here a half turn is anything within 1.14e-10 degrees of one, where the library is sure to crash.
 - An unreadable line is reported and counted as a pose that wasn't judged, and the stream goes on.
 - A line ends with LF or CR LF. Lines that end with a bare CR are taken as one unreadable line, even
   if the first is a comment.

@@ -8,7 +8,11 @@ import tasks
 import ./manipulability { Angles, Geometry, Manipulability, Model, SingularValues, joint_count }
 import ./verdicts { Reason, Threshold, Verdict }
 
-pub type Arm { pub readonly geometry: Geometry, model: Model }
+pub type Arm {
+  pub readonly geometry: Geometry,
+  model: Model,
+  has_crashed: [Bool; joint_count] = [false; joint_count],  // by that joint's being at a half turn
+}
 
 pub data RebuildFailed {}
 
@@ -38,13 +42,13 @@ spec fn is_moved(asked: Angles, own: Angles) -> Bool {
 }
 
 // Fails with RebuildFailed if the pose crashed the library, and the model couldn't be rebuilt.
-pub fn Arm.assess(self, angles: Angles, threshold: Threshold) -> Verdict {
+pub fn Arm.assess(edit self, angles: Angles, threshold: Threshold) -> Verdict {
   // A state outside its limits is reported as such, and never reaches the library.
   claim if succeeds {
     (result is :unjudged(:outside_limits(_))) == not is_within_limits(@geometry, angles)
   }
 
-  claim before Manipulability.singular_values(_, _) { is_within_limits(@geometry, angles) }
+  claim before Manipulability.singular_values(_, _) { is_within_limits(old @geometry, angles) }
 
   // A verdict comes from the library's answer about this pose, and this arm's reach. Moved angles
   // only settle a pose that crashes the library, and never a borderline one.
@@ -83,6 +87,7 @@ pub fn Arm.assess(self, angles: Angles, threshold: Threshold) -> Verdict {
     }
   }
 
+  claim identical(@geometry, old @geometry)
   claim if succeeds { result is not :unjudged(:unreadable(_)) }
   claim fails == (Arm.try_angles failed _)
   claim never uses Arm.ask_library except [Arm.try_angles]
@@ -106,11 +111,30 @@ fn moved(angles: Angles) -> Angles { arrays.map(angles, angle => angle + 0.00000
 type Answer = valid(SingularValues) | invalid | crashed
 
 // Leaves the model ready for the next try, or else fails.
-fn Arm.try_angles(self, angles: Angles) -> Answer {
-  // The library is asked once, and there are only no values if that fails.
-  claim Arm.ask_library(angles: angles) called and Arm.ask_library.calls.size <= 1
-  claim if succeeds { (result is not :valid(_)) == (Arm.ask_library failed _) }
-  claim if succeeds { (result is :crashed) == (is_crash returned true) }
+fn Arm.try_angles(edit self, angles: Angles) -> Answer {
+  spec is_known = any i in 0..joint_count {
+    old @has_crashed[i] and (old @geometry).joints[i].is_at_half_turn(angles[i])
+  }
+
+  claim identical(@geometry, old @geometry)
+
+  // The library is asked once, unless a joint that has crashed it is at a half turn again.
+  claim Arm.ask_library.calls.size == if is_known { 0 } else { 1 }
+  claim before Arm.ask_library(_, asked) { identical(asked, angles) }
+
+  // Otherwise, there are only no values if that call fails.
+  claim if succeeds {
+    (result is not :valid(_)) == (is_known or Arm.ask_library failed _)
+  }
+
+  claim if succeeds { (result is :crashed) == (is_known or is_crash returned true) }
+
+  // A joint is remembered from its first crash at a half turn on, and never before it.
+  claim every i in 0..joint_count {
+    @has_crashed[i]
+      == (old @has_crashed[i]
+        or (is_crash returned true and @geometry.joints[i].is_at_half_turn(angles[i])))
+  }
 
   // After a crash, the model is rebuilt.
   claim if succeeds {
@@ -122,8 +146,18 @@ fn Arm.try_angles(self, angles: Angles) -> Answer {
     Arm.rebuild failed _ or any Arm.ask_library failed stop { stop.reason is not :panic }
   }
 
+  // A crash takes some 12 ms, which is too long to spend on each pose while a joint rests.
+  for i, joint in @geometry.joints {
+    if @has_crashed[i] and joint.is_at_half_turn(angles[i]) { return :crashed }
+  }
+
   values = @ask_library(angles) catch stop {
     if not is_crash(stop) { return :invalid }
+
+    for i, joint in @geometry.joints {
+      if joint.is_at_half_turn(angles[i]) { @has_crashed[i] = true }
+    }
+
     @rebuild()
     return :crashed
   }

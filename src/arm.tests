@@ -4,7 +4,7 @@ const bent: Angles = [0.0, -60.0, 90.0, -30.0, 90.0, 0.0]
 
 test "values that are negative, out of order or not finite are never judged" {
   sim.allow_panics(1)
-  arm = Arm.load(grants.readable("testdata/ur5.geom"))
+  var arm = Arm.load(grants.readable("testdata/ur5.geom"))
   Manipulability.singular_values.answer_next(
     each(
       [6.0, 5.0, 4.0, 3.0, 2.0, -1.0],
@@ -20,7 +20,7 @@ test "values that are negative, out of order or not finite are never judged" {
 }
 
 test "equal values and zeros are valid" {
-  arm = Arm.load(grants.readable("testdata/ur5.geom"))
+  var arm = Arm.load(grants.readable("testdata/ur5.geom"))
   Manipulability.singular_values.answer_next([1.0, 1.0, 1.0, 1.0, 0.0, 0.0])
   expect arm.assess(bent, 0.02) == :flagged(0.0)
 }
@@ -32,7 +32,8 @@ test "a pose is judged by the real library's answer about it" (degrees: [Degrees
   var angles: Angles = [0.0; 6]
   for i, angle in degrees { angles[i] = F64(angle) }
 
-  verdict = Arm.load(grants.readable("testdata/ur5.geom")).assess(angles, 0.05)
+  var arm = Arm.load(grants.readable("testdata/ur5.geom"))
+  verdict = arm.assess(angles, 0.05)
   [call] = Manipulability.singular_values.calls else panic("the library is asked once")
   values = call.result else panic("the library answers")
   scaled = values[5] / 0.85

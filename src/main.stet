@@ -66,12 +66,12 @@ spec fn is_earned(exit_code: u8) -> Bool {
   }
 }
 
-fn watch(arm: Arm, options: Options) -> Outcome {
+fn watch(edit arm: Arm, options: Options) -> Outcome {
   claim is_earned(result.exit_code)
 
   totals = {
     input = io.reader_or_stdin(options.states?.path())
-    monitor.follow(input, arm, options.threshold)
+    monitor.follow(input, edit arm, options.threshold)
   } catch e {
     return give_up(match e {
       io.Error(problem) => "{problem.unquoted()}"
@@ -91,12 +91,13 @@ fn run(options: Options) -> Outcome {
   claim never uses Stdout except [monitor.follow]
   claim monitor.follow.calls.size <= 1
 
-  arm = Arm.load(grants.readable(options.geometry.path())) catch e {
+  var arm = Arm.load(grants.readable(options.geometry.path())) catch e {
     return give_up("{options.geometry.text()}: {e.message}")
   }
 
   // A live stream often ends with Ctrl-C, and its last stretch still has to be reported.
-  (outcome, received) = sockets.until_signal([:int, :term, :hup], 5s, () => watch(arm, options))
+  (outcome, received) =
+    sockets.until_signal([:int, :term, :hup], 5s, () => watch(edit arm, options))
   if received is some(signal) { Signals.exit_with_signal(signal) }
   outcome
 }

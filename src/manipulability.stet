@@ -16,6 +16,12 @@ pub data Geometry { reach: Reach, joints: [Joint; joint_count] }
 // Each joint's angle, from the base outward.
 pub type Angles = [F64; joint_count]
 
+// Whether the library is sure to crash with this joint at this angle. It does within 1.146e-10
+// degrees of a half turn (MAX_TANGENT in legacy/jacobian.c), and this leaves room for rounding.
+pub fn Joint.is_at_half_turn(self, angle: F64) -> Bool {
+  ((angle % 360.0 + @offset % 360.0) % 360.0).abs().is_near(180.0, 1.14e-10)
+}
+
 pub type SingularValues = [F64; joint_count]
 
 pub foreign type Model

@@ -36,6 +36,14 @@ test "a model isn't built from a file that says something else" {
   }
 }
 
+test "a half turn counts the joint's offset and any whole turns" {
+  offset = each(0.0, 180.0, -90.0, 0.1, 720.5)
+  joint = Joint { a: 0.0, alpha: 0.0, d: 0.0, offset, low: -2000.0, high: 2000.0 }
+  angle = each(180.0, -180.0, 540.0, -900.0) - offset
+  expect joint.is_at_half_turn(angle + each(0.0, 1e-10, -1e-10))
+  expect not joint.is_at_half_turn(angle + each(1.15e-10, -1.15e-10, 0.000001, 180.0))
+}
+
 // A real crash would end the test, so this leaves out the half turn.
 type Degrees = Int where -179 <= it <= 179
 

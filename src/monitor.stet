@@ -41,7 +41,7 @@ type Monitor {
   claim @totals.stretches == stretch_count(@poses) - min(open_run(@poses).size, 1)
 
 // Returns when the input ends or the task is canceled.
-pub fn follow(take input: io.Reader, arm: Arm, threshold: Threshold) -> Totals {
+pub fn follow(take input: io.Reader, edit arm: Arm, threshold: Threshold) -> Totals {
   claim before Arm.assess(_, _, used) { identical(used, threshold) }
 
   // However the stream ends, its last stretch is reported, and no stretch is cut short before then.
@@ -68,7 +68,7 @@ pub fn follow(take input: io.Reader, arm: Arm, threshold: Threshold) -> Totals {
   }
 
   var monitor = Monitor {}
-  monitor.read_lines(input, arm, threshold) catch e {
+  monitor.read_lines(input, edit arm, threshold) catch e {
     // A stream that breaks off mustn't take a warning with it.
     totals = monitor.finish()
     if is_interrupted() { return Totals { ..totals, was_interrupted: true } }
@@ -78,7 +78,7 @@ pub fn follow(take input: io.Reader, arm: Arm, threshold: Threshold) -> Totals {
   monitor.finish()
 }
 
-fn Monitor.read_lines(edit self, take input: io.Reader, arm: Arm, threshold: Threshold) {
+fn Monitor.read_lines(edit self, take input: io.Reader, edit arm: Arm, threshold: Threshold) {
   // Every line is passed on as it was read, once and in order, and they're numbered from 1.
   claim before Monitor.read_line(_, number, line, _, _) {
     number == io.Reader.read_line.calls.size
@@ -119,11 +119,11 @@ fn Monitor.read_lines(edit self, take input: io.Reader, arm: Arm, threshold: Thr
     if is_interrupted() { fail io.Error { path: input.name, reason: :canceled } }
 
     number += 1
-    @read_line(number, line, arm, threshold)
+    @read_line(number, line, edit arm, threshold)
   }
 }
 
-fn Monitor.read_line(edit self, number: Int, line: [u8], arm: Arm, threshold: Threshold) {
+fn Monitor.read_line(edit self, number: Int, line: [u8], edit arm: Arm, threshold: Threshold) {
   // Each line that isn't skipped is recorded once, at its own place, and with the arm's verdict on
   // its own angles. If the model couldn't be rebuilt, it's recorded as a crash.
   claim if succeeds {

@@ -65,3 +65,18 @@ change_a_link() { sed s/0.425/0.525/ "$geometry" > arm.geom; }
 first_joint=0
 expect_no_rebuild_after change_a_link
 expect_no_rebuild_after rm arm.geom
+
+# The model is rebuilt after a second try's crash too. The last joint has had its crash by then.
+cp "$geometry" arm.geom
+: > out
+code=0
+{
+  state 1 0 180; echo hello; wait_for_output; change_a_link
+  first_joint=179.999999; state 3 0 180; state 4 90 0
+} | "$PROGRAM" arm.geom > out 2> err || code=$?
+expect_code 2
+diff - out <<'END'
+unreadable: line 2, expected 7 fields, but found 1
+not judged: 3 s (line 3), the library crashed
+near singular: from 1 s (line 1) to 1 s (line 1), worst 0.000000 at 1 s (line 1)
+END

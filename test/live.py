@@ -81,7 +81,9 @@ assert monitor.wait() == -signal.SIGTERM
 
 # A signal ends the run at once, even with thousands of crashing poses already read. Going through
 # them would outlast the grace period, and the program would be killed with its stretch unreported.
-crashing = "".join(f"{line},179.999999,-60,90,-30,0,180\n" for line in range(10_001, 20_000))
+# The last angle is at the very edge of the library's fault, where a crash can't be foreseen.
+pose = "179.999999,-60,90,-30,0,180.0000000001143"
+crashing = "".join(f"{line},{pose}\n" for line in range(10_001, 20_000))
 Path("parked.csv").write_text("".join(state(line, 0) for line in range(1, 10_001)) + crashing)
 monitor = start("parked.csv", stderr=subprocess.DEVNULL)
 assert monitor.stdout.readline().startswith("not judged: 10001 s")
@@ -90,3 +92,8 @@ os.killpg(monitor.pid, signal.SIGINT)
 assert last == f"near singular: from {first} to 10000 s (line 10000), worst 0.000000 at {first}", last
 assert all(line.endswith("the library crashed") for line in crashes)
 assert monitor.wait() == -signal.SIGINT
+
+# Such poses do crash the library each time, or the test above would show nothing.
+monitor = start()
+_, log = monitor.communicate(f"0,{pose}\n" * 10)
+assert log.count("manip: overflow") > 10
