@@ -122,7 +122,11 @@ fn Arm.try_angles(edit self, angles: Angles) -> Answer {
   claim Arm.ask_library.calls.size == if is_known { 0 } else { 1 }
   claim before Arm.ask_library(_, asked) { identical(asked, angles) }
 
-  // Otherwise, there are only no values if that call fails.
+  // The values are the library's, and it only gives none if that call fails or is left out.
+  claim if succeeds and result is :valid(values) {
+    any Manipulability.singular_values returned found { identical(found, values) }
+  }
+
   claim if succeeds {
     (result is not :valid(_)) == (is_known or Arm.ask_library failed _)
   }

@@ -90,6 +90,9 @@ pub fn judge_moved(values: SingularValues, reach: Reach, threshold: Threshold) -
     is_right(result, values, reach, threshold)
   }
 
+  // An arm that has lost a direction of motion is never called clear, whatever the threshold.
+  claim if values.any(value => value == 0.0) { result is not :clear }
+
   if (values[joint_count - 1] / reach).is_near(threshold, 0.000001) {
     return :unjudged(:library_crashed)
   }

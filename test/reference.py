@@ -100,6 +100,7 @@ def settled_value(reach, joints, angles):
         return scaled_smallest(reach, joints, angles)
     moved = [angle + 1e-6 for angle in angles]
     value = scaled_smallest(reach, joints, moved)
+    assert abs(value - scaled_smallest(reach, joints, angles)) < 1e-6, "the margin is too narrow"
     return None if crashes(joints, moved) or abs(value - THRESHOLD) <= 1e-6 else value
 
 
