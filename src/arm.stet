@@ -6,12 +6,13 @@ import reopen
 import runtime
 import tasks
 import ./manipulability { Angles, Geometry, Manipulability, Model, SingularValues, joint_count }
-import ./verdicts { Reason, Threshold, Verdict }
+import ./verdicts { Threshold, Verdict }
 
 pub type Arm {
   pub readonly geometry: Geometry,
   model: Model,
-  has_crashed: [Bool; joint_count] = [false; joint_count],  // by that joint's being at a half turn
+  // Whether each joint has been at a half turn in a pose that crashed the library.
+  has_crashed: [Bool; joint_count] = [false; joint_count],
 }
 
 pub data RebuildFailed {}
@@ -73,8 +74,7 @@ pub fn Arm.assess(edit self, angles: Angles, threshold: Threshold) -> Verdict {
     }
   }
 
-  // A pose inside its limits is always tried, and only goes unjudged if its last try calls for
-  // that.
+  // A pose inside its limits is always tried, and its last try decides whether it's judged.
   claim if is_within_limits(@geometry, angles) { Arm.try_angles called }
   claim if succeeds and is_within_limits(@geometry, angles) {
     last Arm.try_angles returned answer and match (Arm.try_angles.calls.size, answer) {
@@ -122,7 +122,7 @@ fn Arm.try_angles(edit self, angles: Angles) -> Answer {
   claim Arm.ask_library.calls.size == if is_known { 0 } else { 1 }
   claim before Arm.ask_library(_, asked) { identical(asked, angles) }
 
-  // The values are the library's, and it only gives none if that call fails or is left out.
+  // The values are the library's, and there are only none if the call fails or is left out.
   claim if succeeds and result is :valid(values) {
     any Manipulability.singular_values returned found { identical(found, values) }
   }
