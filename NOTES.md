@@ -4,6 +4,10 @@
 - **Which words, if a pose crashes the library and its second try gets invalid values?** It's
   reported as a crash, since that's what its own angles did. It could be "the library's values aren't
   valid" instead.
+- **Should the margin of 0.000001 grow with the arm?** Moving a pose changes its scaled value by up
+  to about 0.00000003 on a UR5 or an IRB 120. But on an arm whose lengths are all in D, with a reach
+  a thousand times too short, it can be more than the margin. A pose at a half turn that's that near
+  the threshold could then get the wrong verdict. The margin is the ticket's, whatever the arm.
 
 ## Rules that must always hold
 1. A pose is flagged exactly when its smallest singular value, divided by the reach, is below the

@@ -31,12 +31,25 @@ are in degrees, and lengths are in any one unit. A file with an A that's longer 
 refused. See [testdata/ur5.geom](testdata/ur5.geom).
 
 **A joint state** is a line with a time in seconds and six angles in degrees, with commas between
-them. Blank lines, `#` comments and a heading such as `time,j1,j2,j3,j4,j5,j6` are skipped.
+them. Blank lines, `#` comments and a heading such as `time,j1,j2,j3,j4,j5,j6` or
+`Time (s), 1, 2, 3, 4, 5, 6` are skipped.
 
 **The library,** in legacy/, runs in a sandboxed process. It crashes when a joint's angle plus its
 offset is a half turn, such as 180 or -180. The monitor then rebuilds the model, and judges the pose
 by a second try, with a millionth of a degree added to each angle. It's reported as not judged if
-that fails too, or if the scaled value is within 0.000001 of the threshold.
+that fails too, or if the scaled value is within 0.000001 of the threshold. A crash takes about
+12 ms, but each joint only costs one: after that, its half turns go straight to the moved angles.
+
+## What it can miss
+
+- **The columns are always seconds and then degrees, from the base outward,** whatever the heading
+  says. A recording in radians, or with its joints in another order, is judged as if it weren't.
+- **A reach that's too short hides warnings.** The reach is taken from the geometry file, and is only
+  refused if some A is longer.
+- **A last line that was cut off isn't noticed** if it still has seven numbers. An angle of 400 that
+  was cut to 40 is judged as 40.
+- **A singular pose between two states is missed.** Only the states are judged, so a wrist that steps
+  from 5 to -5 degrees gets no warning.
 
 ## What's proved
 
@@ -49,20 +62,28 @@ about a run that's killed, or that ends in a panic.
   run doesn't give up with 2 is only tested. A file's end is where it was when the run began.
 - **Lines** are read by one loop and taken once each, in order, and a state has the time and the
   angles on its line. A line is only skipped if it's blank, is a `#` comment with no CR in it, or
-  has the shape of a heading: it begins with "time" and has no number in place of an angle, or it
-  just numbers the joints from 1 to 6. Accepting every well-formed state, telling a heading from a
-  lost sample such as `timeout,,,,,,`, and leaving the reader's buffer alone between lines, are only
-  tested.
+  has the shape of a heading: it begins with "time", and either has no number in place of an angle
+  or numbers the joints from 1 to 6. Accepting every well-formed state and heading, telling a heading
+  from a lost sample such as `timeout,,,,,,`, and leaving the reader's buffer alone between lines,
+  are only tested.
 - **Before each line,** the monitor asks whether it has been interrupted, and only goes on if it
   hasn't. That a signal changes the answer is only tested.
 - **A pose that's judged** is flagged exactly when the smallest value that the library gave for it,
-  divided by the reach, is below the threshold in the options.
+  divided by the reach, is below the threshold in the options. That value is for its own angles, or
+  for its moved ones.
+- **Moved angles** are the pose's own plus a millionth of a degree. They never settle it within
+  0.000001 of the threshold. They're only tried if the library's call on its own angles has crashed,
+  or if a joint is at a half turn. Spotting a half turn, that it would really crash the library, and
+  waiting for that joint's first crash are only tested. So is that moving a pose changes its value
+  by less than 0.000001, which needs a reach that's about right.
 - **A state gets the verdict "outside limits"** exactly when one of its angles is outside its joint's
-  limits, and the library is never asked about such a state. The verdict has each such joint, with
-  its angle and its limits.
-- **Any other state** is put to the library, and only goes unjudged if that call fails. The proof
-  stops at `Arm.ask_library`, the one line that makes the call. That it only fails on a crash or on
-  invalid values, and which of the two is reported, are only tested.
+  limits, and the library is never asked about such a state, even at moved angles. The verdict has
+  each such joint, with its angle and its limits.
+- **Any other state** is tried at its own angles, and once more, at moved ones, exactly if that
+  crashes. It only goes unjudged if its last try fails, if a second try is that near the threshold,
+  or if a rebuild fails. A try asks the library once, unless it finds a joint at a half turn and
+  counts that as a crash. The proof stops at `Arm.ask_library`, the one line that makes the call.
+  That it only fails on a crash or on invalid values, and telling the two apart, are only tested.
 - **Each stretch is printed once,** at the next clear pose or when the stream ends or breaks off,
   unless the write fails. It has the first, the last and the lowest of the flagged poses since the
   last clear one, so a crash never splits or repeats it. Which of several equally low poses is
@@ -70,9 +91,9 @@ about a run that's killed, or that ends in a panic.
 - **Each pose that isn't judged is printed once,** unless the write fails, on a line that says so and
   gives its line number. The rest of that line is only tested.
 - **Nothing else** goes to standard output during a review.
-- **The totals** count the poses, those not judged and the stretches. Their line on standard error
-  is only tested.
-- **After a pose is reported as a crash,** the next line isn't taken until a call on the model has
+- **The totals** count the poses, those not judged and the stretches. A pose counts once, however
+  often it crashes the library. Their line on standard error is only tested.
+- **After each crash,** there's no second try and no next line until a call on the model has
   succeeded. That this call rebuilds the model is only tested.
 
 ## What's checked as it runs
@@ -86,5 +107,5 @@ about a run that's killed, or that ends in a panic.
 Besides the parts named above: all of the C code, and so the geometry file and the singular values
 themselves, the options and the default threshold, opening the files, and signals. The tests crash
 the real library, get invalid values from it, compare whole reports with an independent model's on
-random arms, try very large and very small units of length, and run a stream of a million states,
-which takes about ten seconds.
+random arms, try very large and very small units of length, hold 10,000 poses at a half turn to five
+seconds, and run a stream of a million states, which takes about ten seconds.
