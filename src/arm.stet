@@ -1,6 +1,5 @@
 // The arm that's being monitored. It's the only way from a joint state to the library.
 
-import arrays
 import grants
 import reopen
 import runtime
@@ -106,7 +105,10 @@ pub fn Arm.assess(edit self, angles: Angles, threshold: Threshold) -> Verdict {
   }
 }
 
-fn moved(angles: Angles) -> Angles { arrays.map(angles, angle => angle + 0.000001) }
+fn moved(take angles: Angles) -> Angles {
+  for edit angle in angles { angle += 0.000001 }
+  angles
+}
 
 type Answer = valid(SingularValues) | invalid | crashed
 
