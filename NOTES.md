@@ -1,13 +1,8 @@
 # Notes
 
 ## Open questions
-- **Which words, if a pose crashes the library and its second try gets invalid values?** It's
-  reported as a crash, since that's what its own angles did. It could be "the library's values aren't
-  valid" instead.
-- **Should the margin of 0.000001 grow with the arm?** Moving a pose changes its scaled value by up
-  to about 0.00000003 on a UR5 or an IRB 120. But on an arm whose lengths are all in D, with a reach
-  a thousand times too short, it can be more than the margin. A pose at a half turn that's that near
-  the threshold could then get the wrong verdict. The margin is the ticket's, whatever the arm.
+- **Is the billionth of a degree allowed to each part of a move, or once to the whole move?** It's
+  allowed to each part, so a turn of 10.000000005 degrees has 10 parts at `--step 1`, and not 11.
 
 ## Rules that must always hold
 1. A pose is flagged exactly when its smallest singular value, divided by the reach, is below the
@@ -16,7 +11,7 @@
 2. Every flagged stretch is reported once, with its true start, end and worst value, even when it
    spans a crash.
 3. A joint state outside its limits is reported as such, and is never judged, by its own angles or
-   by moved ones.
+   by moved ones. Neither is any pose on a move to or from it.
 4. No pose is judged by singular values that are negative or aren't sorted largest first.
 5. After a crash, the stream goes on with a model of the same arm, rebuilt from its file.
 6. A pose that wasn't judged never passes for a safe one.
@@ -24,9 +19,34 @@
    threshold.
 8. Each pose is counted once, and reported as not judged at most once, however often it crashes the
    library.
+9. With `--step`, a run only exits with 0 if, within each recording, no joint turns more than the
+   step (but for rounding) from one judged pose to the next.
+10. `--step` never hides a finding: every state that's flagged without it lies in a reported stretch
+    with it, and every line that isn't a stretch is still printed. That's of a run that isn't stopped
+    early, by a signal or a failed rebuild.
+
+## Moves
+- Without `--step`, only the states are judged. The step is a number of 0.01 or more.
+- A move runs from one state to the next, across blank lines and comments. A heading begins a new
+  recording, so there's no move across one, though a stretch runs on. A byte-order mark alone doesn't
+  begin one.
+- There's no move across an unreadable line, or to or from a state outside its limits, and no line
+  is printed about one. A state that the library failed on still has its moves.
+- All six angles and the time change steadily together. Angles aren't wrapped, so 170 to -170 passes
+  through 0.
+- A move is cut into the fewest equal parts in which no joint turns more than the step plus a
+  billionth of a degree. Each cut is a pose, and rounding never puts it outside the limits.
+- The cuts are judged in order, when the later state arrives and before it. They're judged, counted
+  and gathered into stretches just as states are.
+- The report names a cut as `0.045 s (between lines 3 and 4)`. Its time has three decimals, a tie is
+  rounded away from zero, and one that rounds to zero has no minus sign.
+- A move of two or more parts is reported instead of being judged if its time goes back, or else if
+  it has more than 100,000 parts. It counts as one pose that wasn't judged, and the later state is
+  then judged as usual. Equal times are fine, and a move that needs no cut is never reported.
+- A signal or a failed rebuild stops the run even in the middle of a move. The rest of the move and
+  its later state are then neither judged nor counted.
 
 ## Other rules
-- Only the states are judged, and not the motion between them.
 - The Jacobian's three rotation rows are multiplied by the reach, so that every singular value is a
   length. The geometry file states the reach, and the default threshold is 0.02.
 - An angle that's exactly at a limit is inside it. Angles aren't wrapped before they're compared.
@@ -35,8 +55,10 @@
 - Only a clear pose ends a stretch, and a stretch is printed once, when it ends.
 - A stretch starts and ends on flagged poses. If several share its worst value, the first is named.
 - A pose that crashes the library gets one more try, at its moved angles, and is then counted and
-  reported like any other, with no mark. It's reported as a crash if that try fails, or if its scaled
-  value is within 0.000001 of the threshold, on either side. Invalid values get no second try.
+  reported like any other, with no mark. It's reported as a crash if that try crashes or gets
+  invalid values, or if its scaled value is within 0.000001 of the threshold, on either side. Invalid
+  values get no second try.
+- That margin is 0.000001 for every arm, even one whose value changes by more when a pose is moved.
 - The model is rebuilt after every crash, even a second try's. If that fails, the pose is reported as
   a crash and the run stops.
 - A joint at a half turn only costs a crash the first time. After that, the library isn't asked about
@@ -53,7 +75,7 @@
 - A heading's names and units are ignored.
 - A heading may come anywhere, and a byte-order mark may start any line, as they do when recordings
   are joined.
-- States are taken in the stream's order. Times only label them, and are printed as written.
+- States are taken in the stream's order. Their times are printed as written, and never reorder them.
 - A stretch that's open when the stream ends, or when the run stops early, is still reported.
 - After SIGINT, SIGTERM or SIGHUP, the monitor takes no more lines, even those that have already
   arrived. It prints its totals and then ends by that signal.
