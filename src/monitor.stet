@@ -127,12 +127,12 @@ fn Monitor.read_line(edit self, number: Int, line: [u8], edit arm: Arm, threshol
   // Each line that isn't skipped is recorded once, at its own place, and with the arm's verdict on
   // its own angles. If the model couldn't be rebuilt, it's recorded as a crash.
   claim if succeeds {
-    Monitor.record.calls.size == if states.parse(line) returns none { 0 } else { 1 }
+    Monitor.record.calls.size == if states.parse(line) returns :heading | :blank { 0 } else { 1 }
   }
 
   claim before Monitor.record(_, place, verdict) {
     place.line == number
-      and if states.parse(line) returns some(state) {
+      and if states.parse(line) returns :state(state) {
         place.time == state.time
           and if Arm.assess failed _ {
             verdict is :unjudged(:library_crashed)
@@ -161,7 +161,7 @@ fn Monitor.read_line(edit self, number: Int, line: [u8], edit arm: Arm, threshol
     return @record(Place { line: number, time: "" }, :unjudged(:unreadable(problem)))
   }
 
-  if parsed is some(state) {
+  if parsed is :state(state) {
     place = Place { line: number, time: state.time }
     verdict = arm.assess(state.angles, threshold) catch RebuildFailed(failure) {
       @record(place, :unjudged(:library_crashed))

@@ -2,8 +2,11 @@
 
 import ./manipulability { Angles, joint_count }
 
-// The time only labels a pose, so it's kept as it was written.
-pub data JointState { time: Text, angles: Angles }
+// The report gives the time as it was written, so that's kept beside its value.
+pub data JointState { time: Text, seconds: F64, angles: Angles }
+
+// A comment counts as blank.
+pub type Line = state(JointState) | heading | blank
 
 pub type Unreadable = wrong_field_count(Size) | bad_time | bad_angle(joint: Int)
 
@@ -17,42 +20,45 @@ pub Unreadable is Shown {
   }
 }
 
-// Returns none for a blank line, a comment or a heading.
-pub fn parse(line: [u8]) -> JointState? {
+pub fn parse(line: [u8]) -> Line {
   spec written = (if line.starts_with("\u{feff}") { line[3..] } else { line }).trim()
   spec columns = written.parts(',')
 
   // Only a blank line, a comment or what may be a heading is skipped.
-  claim if succeeds and result is none {
-    written.is_empty()
-      or written.starts_with("#")
-      or (written.starts_with_no_case_ascii("time")
-        and columns.size == 7
-        and is_time_name(columns[0])
-        and (every i in 1..7 { columns[i].trim().to_float() is none }
-          or every i in 1..7 { columns[i].trim() == [u8('0' + i)] }))
+  claim if succeeds and result is :blank { written.is_empty() or written.starts_with("#") }
+  claim if succeeds and result is :heading {
+    written.starts_with_no_case_ascii("time")
+      and columns.size == 7
+      and is_time_name(columns[0])
+      and (every i in 1..7 { columns[i].trim().to_float() is none }
+        or every i in 1..7 { columns[i].trim() == [u8('0' + i)] })
   }
 
   // What an editor shows as a later line is never skipped as part of a comment.
-  claim if succeeds and result is none and written.starts_with("#") { not written.has('\r') }
+  claim if succeeds and result is not :state(_) and written.starts_with("#") {
+    not written.has('\r')
+  }
 
   // A state has the time and the angles that its line gives, in their order.
-  claim if succeeds and result is some(state) {
-    columns.size == 7 and state.time.bytes == columns[0].trim() and every i in 0..6 {
-      identical(columns[i + 1].trim().to_float(), some(state.angles[i]))
-    }
+  claim if succeeds and result is :state(state) {
+    columns.size == 7
+      and state.time.bytes == columns[0].trim()
+      and identical(state.time.to_float(), some(state.seconds))
+      and every i in 0..6 {
+        identical(columns[i + 1].trim().to_float(), some(state.angles[i]))
+      }
   }
 
   // Each of several joined recordings may begin with a byte-order mark.
   content = (line.strip_prefix("\u{feff}") else line).trim()
-  if content.is_empty() or (content.starts_with("#") and not content.has('\r')) { return none }
+  if content.is_empty() or (content.starts_with("#") and not content.has('\r')) { return :blank }
 
   fields = content.split(',').list()
   if fields.size != 1 + joint_count { fail Unreadable.wrong_field_count(fields.size) }
 
   time = fields[0].trim().utf8() else fail Unreadable.bad_time
-  if time.to_float() is none {
-    if is_heading(content, fields) { return none }
+  seconds = time.to_float() else {
+    if is_heading(content, fields) { return :heading }
     fail Unreadable.bad_time
   }
 
@@ -61,7 +67,7 @@ pub fn parse(line: [u8]) -> JointState? {
     angles[i] = fields[i + 1].trim().to_float() else fail Unreadable.bad_angle(i + 1)
   }
 
-  JointState { time, angles }
+  :state(JointState { time, seconds, angles })
 }
 
 // A heading is skipped in silence, so a state whose time is garbled mustn't pass for one, and nor

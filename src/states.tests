@@ -1,28 +1,20 @@
 expect parse("0.10, 1,-2.5 ,3e1,4,5,+6")
-  == JointState { time: "0.10", angles: [1.0, -2.5, 30.0, 4.0, 5.0, 6.0] }
+  == :state(JointState { time: "0.10", seconds: 0.1, angles: [1.0, -2.5, 30.0, 4.0, 5.0, 6.0] })
 
 test "blank lines, comments and headings hold no state" {
-  expect parse(
-    each(
-      "",
-      " \t",
-      "# note\r",
-      "# 0,1,2,3,4,5,6",
-      "time,j1,j2,j3,j4,j5,j6",
-      "Timestamp,1,2,3,4,5,6",
-    )
-  ) is none
+  expect parse(each("", " \t", "# note\r", "# 0,1,2,3,4,5,6", "# time,1,2,3,4,5,6")) is :blank
+  expect parse(each("time,j1,j2,j3,j4,j5,j6", "Timestamp,1,2,3,4,5,6")) is :heading
 }
 
 test "a heading may name its columns in any way" {
   expect parse(each("Time (s), θ1, θ2, θ3, θ4, θ5, θ6", "timeMs,a,b,c,d,e,f", "TIME,1,2,3,4,5,6"))
-    is none
+    is :heading
 }
 
 test "the time's column may have a unit" {
   name = each("time", "Timestamp", "time_stamp")
   unit = each("", " [s]", "/s", "_sec", "Secs", " (seconds)", "_ms", "_us", " ns ")
-  expect parse("{name}{unit},a,b,c,d,e,f") is none
+  expect parse("{name}{unit},a,b,c,d,e,f") is :heading
 }
 
 table TimeName | written: Str {
@@ -53,7 +45,7 @@ test "a heading is skipped however it names the time, labels the joints and spac
   prefix = each("", "j", "Axis ")
   var fields: List<Text> = [name.written]
   for joint in 1..=6 { fields.push("{prefix}{joint}") }
-  expect parse(padded_line(fields, paddings)) is none
+  expect parse(padded_line(fields, paddings)) is :heading
 }
 
 test "a line that numbers any joint wrongly isn't a heading" (
@@ -119,7 +111,7 @@ type Finite = F64 where it.is_finite()
 
 test "a state reads back as it was written" (time: Finite, angles: [Finite; 6]) {
   fields = angles.map(angle => "{angle}").join(",")
-  state = parse("{time},{fields}") else panic("the line holds a state")
-  expect state.time == "{time}"
+  :state(state) = parse("{time},{fields}") else panic("the line holds a state")
+  expect state.time == "{time}" and state.seconds == time
   for i in 0..6 { expect state.angles[i] == angles[i] }
 }
