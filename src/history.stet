@@ -1,7 +1,8 @@
 // What a whole stream's verdicts come to. Only claims use this, so it shares no code with the
 // monitor that it judges.
 
-import ./stretches { FlaggedPose, Place }
+import ./states { Place }
+import ./stretches { FlaggedPose }
 import ./verdicts { Verdict }
 
 pub data Pose { place: Place, verdict: Verdict }

@@ -5,8 +5,8 @@ import tasks
 import ./arm { Arm, RebuildFailed }
 import ./history { Pose, has_findings, open_run, stretch_count, unjudged_count }
 import ./report
-import ./states
-import ./stretches { FlaggedPose, Place, Stretch, Tracker }
+import ./states { Place }
+import ./stretches { FlaggedPose, Stretch, Tracker }
 import ./verdicts { Threshold, Verdict }
 
 pub data Totals {

@@ -1,14 +1,15 @@
 // The words of the report.
 
-import ./stretches { Place, Stretch }
+import ./states { Place }
+import ./stretches { Stretch }
 import ./verdicts { Breach, Reason }
 
 pub fn stretch_line(stretch: Stretch) -> Text {
-  spec start = stretch.start.place
-  spec end = stretch.end.place
+  spec start = place_text(stretch.start.place)
+  spec end = place_text(stretch.end.place)
   spec lowest = stretch.worst
   claim result.starts_with(
-    "near singular: from {start.time} s (line {start.line}) to {end.time} s (line {end.line}), worst {lowest.value.to_fixed(6)} at {lowest.place.time} s (line {lowest.place.line})"
+    "near singular: from {start} to {end}, worst {lowest.value.to_fixed(6)} at {place_text(lowest.place)}"
   )
 
   span = "from {place_text(stretch.start.place)} to {place_text(stretch.end.place)}"
@@ -25,9 +26,9 @@ pub fn stretch_line(stretch: Stretch) -> Text {
 pub fn unjudged_line(place: Place, reason: Reason) -> Text {
   // Whatever the reason, the line says that something is wrong, and where.
   claim result.starts_with(match reason {
-    :outside_limits(_) => "outside limits: {place.time} s (line {place.line}), "
+    :outside_limits(_) => "outside limits: {place_text(place)}, "
     :unreadable(_) => "unreadable: line {place.line}, "
-    else => "not judged: {place.time} s (line {place.line}), "
+    else => "not judged: {place_text(place)}, "
   })
 
   match reason {
@@ -39,7 +40,16 @@ pub fn unjudged_line(place: Place, reason: Reason) -> Text {
   }
 }
 
-fn place_text(place: Place) -> Text { "{place.time} s (line {place.line})" }
+fn place_text(place: Place) -> Text {
+  claim if place.earlier_line is some(earlier) {
+    result == "{place.time} s (between lines {earlier} and {place.line})"
+  } else {
+    result == "{place.time} s (line {place.line})"
+  }
+
+  earlier = place.earlier_line else return "{place.time} s (line {place.line})"
+  "{place.time} s (between lines {earlier} and {place.line})"
+}
 
 fn breach_text(breach: Breach) -> Text {
   "joint {breach.joint} is at {breach.angle} (limits {breach.low} to {breach.high})"

@@ -35,3 +35,14 @@ test "a stretch's line has its start, its end and its worst pose" {
   expect stretch_line(Stretch { ..stretch, unjudged: 1 }) == "{line}, with 1 pose not judged"
   expect stretch_line(Stretch { ..stretch, unjudged: 2 }) == "{line}, with 2 poses not judged"
 }
+
+test "a pose between two states is named by both of their lines" {
+  between = Place { line: 4, time: "0.045", earlier_line: 3 }
+  name = "0.045 s (between lines 3 and 4)"
+  pose = FlaggedPose { place: between, value: 0.01 }
+  expect stretch_line(Stretch { start: pose, end: pose, worst: pose, unjudged: 0 })
+    == "near singular: from {name} to {name}, worst 0.010000 at {name}"
+  expect unjudged_line(between, :library_crashed) == "not judged: {name}, the library crashed"
+  expect unjudged_line(between, :invalid_values)
+    == "not judged: {name}, the library's values aren't valid"
+}

@@ -5,6 +5,10 @@ import ./manipulability { Angles, joint_count }
 // The report gives the time as it was written, so that's kept beside its value.
 pub data JointState { time: Text, seconds: F64, angles: Angles }
 
+// Where a pose is in the stream. One that lies between two states has the later state's line, and
+// the earlier one's too.
+pub data Place { line: Int, time: Text, earlier_line: Int? = none }
+
 // A comment counts as blank.
 pub type Line = state(JointState) | heading | blank
 

@@ -1,10 +1,8 @@
 // Gathers flagged poses into stretches. Only a clear pose ends a stretch. One that wasn't judged,
 // as after a crash, doesn't show that the arm has moved away.
 
+import ./states { Place }
 import ./verdicts { Scaled, Verdict }
-
-// Where a pose is in the stream.
-pub data Place { line: Int, time: Text }
 
 pub data FlaggedPose { place: Place, value: Scaled }
 
