@@ -1,0 +1,92 @@
+fn move_between(from: Angles, to: Angles, start: F64 = 0.0, end: F64 = 1.0) -> Move {
+  Move {
+    from: Waypoint { place: Place { line: 3, time: "{start}" }, seconds: start, angles: from },
+    to: Waypoint { place: Place { line: 7, time: "{end}" }, seconds: end, angles: to },
+  }
+}
+
+// A move in which every joint makes the same turn.
+fn turn(from: F64, to: F64, start: F64 = 0.0, end: F64 = 1.0) -> Move {
+  move_between([from; 6], [to; 6], start, end)
+}
+
+test "the joint that turns the most decides the parts" {
+  var to: Angles = [1.0, -2.0, 0.0, 2.5, -1.0, 0.5]
+  to[each(0..6)] = each(6.5, -6.5, 7.0)
+  expect move_between([0.0; 6], to).count_parts(1.0) == 7
+}
+
+test "each part may be a billionth of a degree more than the step" {
+  expect turn(30.8, 31.1).count_parts(0.1) == 3
+  expect turn(0.0, 1.0000000009).count_parts(1.0) == 1
+  expect turn(0.0, 1.0000000011).count_parts(1.0) == 2
+  expect turn(0.0, 10.000000009).count_parts(1.0) == 10
+  expect turn(0.0, 10.000000011).count_parts(1.0) == 11
+}
+
+test "a move may have 100,000 parts, and no more" {
+  expect turn(0.0, 1000.0).count_parts(0.01) == 100_000
+  expect turn(0.0, each(1000.001, -1000.001, 1e300)).count_parts(0.01) fails :too_long
+  expect turn(-1.7e308, 1.7e308).count_parts(1.0) fails :too_long
+}
+
+test "a time that goes back only matters to a move that needs a cut, however long" {
+  expect turn(0.0, each(1.5, 1e9), start: 2.0, end: 1.0).count_parts(1.0) fails :time_goes_back
+  expect turn(0.0, each(0.0, 1.0), start: 2.0, end: 1.0).count_parts(1.0) == 1
+  expect turn(0.0, 1.5, start: 2.0, end: 2.0).count_parts(1.0) == 2
+}
+
+test "the angles and the time change steadily, and aren't wrapped" {
+  move = move_between([170.0, 0.0, 1.0, 180.0, -8.0, 4.0], [-170.0, 4.0, 1.0, 180.0, 0.0, -4.0])
+  expect move.cut(1, 4) == Cut {
+    place: Place { line: 7, time: "0.250", earlier_line: 3 },
+    angles: [85.0, 1.0, 1.0, 180.0, -6.0, 2.0],
+  }
+
+  expect move.cut(2, 4).angles == [0.0, 2.0, 1.0, 180.0, -4.0, 0.0]
+}
+
+fn time_halfway(start: F64, end: F64) -> Text { turn(0.0, 2.0, start, end).cut(1, 2).place.time }
+
+test "a cut's time has three decimals, however odd the states' times are" {
+  expect time_halfway(1799280000.25, 1799280000.35) == "1799280000.300"
+  expect time_halfway(0.0, 0.125) == "0.063"
+  expect time_halfway(-0.002, 0.0) == "-0.001"
+  expect time_halfway(-0.0002, 0.0) == "0.000"
+  expect time_halfway(-1.7e308, 1.7e308) == "0.000"
+}
+
+type Finite = F64 where it.is_finite()
+
+test "a cut is never past either end" (from: Finite, to: Finite, parts: Parts) {
+  if parts == 1 { return }
+  angle = turn(from, to).cut(each(1, parts / 2, parts - 1), parts).angles[0]
+  expect min(from, to) <= angle <= max(from, to)
+}
+
+type Hundredths = Int where -36_000 <= it <= 36_000
+type StepHundredths = Int where 1 <= it <= 1000
+
+fn to_degrees(hundredths: [Hundredths; 6]) -> Angles {
+  var angles: Angles = [0.0; 6]
+  for i, angle in hundredths { angles[i] = F64(angle) / 100.0 }
+  angles
+}
+
+test "a move is cut as exact arithmetic would cut it" (
+  from: [Hundredths; 6],
+  to: [Hundredths; 6],
+  step: StepHundredths,
+) {
+  var parts = 1
+  for i in 0..6 { parts = max(parts, (to[i] - from[i]).abs().ceil_div(step)) }
+
+  move = move_between(to_degrees(from), to_degrees(to))
+  expect move.count_parts(F64(step) / 100.0) == parts
+  for done in 1..parts {
+    for i, angle in move.cut(done, parts).angles {
+      exact = F64(from[i] * (parts - done) + to[i] * done) / F64(100 * parts)
+      expect angle.is_near(exact, 1e-12)
+    }
+  }
+}
