@@ -12,7 +12,10 @@ const max_parts = 100_000
 pub type Parts = Int where 1 <= it <= max_parts
 
 // Why a move can't be judged.
-pub type Obstacle = time_goes_back | too_long
+pub table Obstacle | message: Str {
+  time_goes_back   | "the time goes back"
+  too_long         | "it's too long"
+}
 
 // A state that a move starts or ends at.
 pub data Waypoint { place: Place, seconds: F64, angles: Angles }

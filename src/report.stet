@@ -28,6 +28,7 @@ pub fn unjudged_line(place: Place, reason: Reason) -> Text {
   claim result.starts_with(match reason {
     :outside_limits(_) => "outside limits: {place_text(place)}, "
     :unreadable(_) => "unreadable: line {place.line}, "
+    :bad_move(from, _) => "move not judged: from {place_text(from)} to {place_text(place)}, "
     else => "not judged: {place_text(place)}, "
   })
 
@@ -37,6 +38,8 @@ pub fn unjudged_line(place: Place, reason: Reason) -> Text {
     :unreadable(problem) => "unreadable: line {place.line}, {problem}"
     :library_crashed => "not judged: {place_text(place)}, the library crashed"
     :invalid_values => "not judged: {place_text(place)}, the library's values aren't valid"
+    :bad_move(from, obstacle) =>
+      "move not judged: from {place_text(from)} to {place_text(place)}, {obstacle.message}"
   }
 }
 

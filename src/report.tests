@@ -46,3 +46,11 @@ test "a pose between two states is named by both of their lines" {
   expect unjudged_line(between, :invalid_values)
     == "not judged: {name}, the library's values aren't valid"
 }
+
+test "a move that isn't judged is named by both of its states" {
+  from = Place { line: 3, time: "0.50" }
+  expect unjudged_line(place, :bad_move(from, :time_goes_back))
+    == "move not judged: from 0.50 s (line 3) to 0.25 s (line 4), the time goes back"
+  expect unjudged_line(place, :bad_move(from, :too_long))
+    == "move not judged: from 0.50 s (line 3) to 0.25 s (line 4), it's too long"
+}

@@ -1,7 +1,8 @@
 // The rules for a single pose.
 
 import ./manipulability { Angles, Geometry, Reach, SingularValues, joint_count }
-import ./states { Unreadable }
+import ./moves { Obstacle }
+import ./states { Place, Unreadable }
 
 pub type Threshold = F64 where it >= 0.0, "must be 0 or more"
 
@@ -15,6 +16,7 @@ pub type Reason =
   | unreadable(Unreadable)
   | library_crashed
   | invalid_values
+  | bad_move(from: Place, Obstacle)  // A whole move, in place of the poses on it.
 
 // An angle outside its joint's limits. Joints are numbered from 1.
 pub data Breach { joint: Int, angle: F64, low: F64, high: F64 }
