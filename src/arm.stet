@@ -31,10 +31,16 @@ pub fn Arm.load(file: grants.Readable) -> Arm {
   Arm { geometry, model: reopen.after_crash(() => Model.build(file, geometry)) }
 }
 
-spec fn is_within_limits(geometry: Geometry, angles: Angles) -> Bool {
+pub spec fn is_within_limits(geometry: Geometry, angles: Angles) -> Bool {
   every i in 0..joint_count {
     geometry.joints[i].low <= angles[i] <= geometry.joints[i].high
   }
+}
+
+pub fn Arm.allows(self, angles: Angles) -> Bool {
+  claim result == is_within_limits(@geometry, angles)
+
+  verdicts.breaches(@geometry, angles).is_empty()
 }
 
 spec fn is_moved(asked: Angles, own: Angles) -> Bool {

@@ -1,4 +1,4 @@
-// singularity-monitor GEOMETRY [STATES] [--threshold NUMBER]
+// singularity-monitor GEOMETRY [STATES] [--threshold NUMBER] [--step DEGREES]
 
 import cli
 import grants
@@ -8,7 +8,8 @@ import system
 import tasks
 import ./arm { Arm, RebuildFailed }
 import ./manipulability { Manipulability }
-import ./monitor { Totals }
+import ./monitor { Interrupted, Totals }
+import ./moves { Step }
 import ./verdicts { Threshold }
 
 // Every pose reaches the library by way of the check of its limits.
@@ -23,10 +24,14 @@ data Options {
   geometry: cli.File,           // the arm's geometry file
   states: cli.FileOrDash?,      // lines of a time and six angles in degrees, or else standard input
   threshold: Threshold = 0.02,  // flag a pose if its smallest singular value / reach is below this
+  step: Step?,                  // also judge poses between the states, at most this far apart
 }
 
 Options is cli.Cli {
-  geometry as "GEOMETRY", states as "STATES", threshold as "-t --threshold NUMBER"
+  geometry as "GEOMETRY",
+  states as "STATES",
+  threshold as "-t --threshold NUMBER",
+  step as "--step DEGREES"
 }
 
 table Outcome | exit_code: u8 {
@@ -71,12 +76,13 @@ fn watch(edit arm: Arm, options: Options) -> Outcome {
 
   totals = {
     input = io.reader_or_stdin(options.states?.path())
-    monitor.follow(input, edit arm, options.threshold)
+    monitor.follow(input, edit arm, options.threshold, options.step)
   } catch e {
     return give_up(match e {
       io.Error(problem) => "{problem.unquoted()}"
       RebuildFailed(_) =>
         "stopped early: the same model couldn't be rebuilt from {options.geometry.text()}"
+      Interrupted(_) => "stopped early: interrupted"
       tasks.StopReport(stop) => "stopped early: {stop}"
     })
   }
@@ -105,8 +111,10 @@ fn run(options: Options) -> Outcome {
 fn main() -> u8 {
   claim cli.read<Options> failed _ or is_earned(result)
 
-  claim before monitor.follow(_, _, threshold) {
-    any cli.read<Options> returned options { identical(threshold, options.threshold) }
+  claim before monitor.follow(_, _, threshold, step) {
+    any cli.read<Options> returned options {
+      identical(threshold, options.threshold) and identical(step, options.step)
+    }
   }
 
   options = cli.read<Options>("singularity-monitor") catch e { return cli.report(e) }

@@ -213,3 +213,97 @@ test "a report that can't be written stops the run" with scenarios {
     expect process.wait_for_exit(1m) == 2
   })
 }
+
+test "the step is a number of 0.01 or more" with scenarios {
+  with_tool(() => {
+    for accepted in ["0.01", "1", "1e300"] {
+      expect run_command("testdata/ur5.geom --step {accepted} clear.csv").exit_code == 0
+    }
+
+    for refused in ["0.005", "0.00999", "0", "-1", "nan", "inf", "1e999", "x", ""] {
+      result = run_command("testdata/ur5.geom clear.csv --step {refused}")
+      expect result.exit_code == 2 and result.stdout == "" and result.stderr.contains("step")
+    }
+  })
+}
+
+test "a singular pose between two states is only found with a step" with scenarios {
+  input = "time,j1,j2,j3,j4,j5,j6\n0.0,0,-60,90,-30,5.25,0\n# a note\n\n0.1,0,-60,90,-30,-4.75,0\n"
+  with_tool(() => {
+    expect run_command("testdata/ur5.geom", input: input)
+      == CommandResult { stderr: "poses: 2, not judged: 0, flagged stretches: 0\n" }
+    expect run_command("testdata/ur5.geom --step 1", input: input) == CommandResult {
+      exit_code: 1,
+      stdout: "near singular: from 0.040 s (between lines 2 and 5) "
+        + "to 0.070 s (between lines 2 and 5), worst 0.002820 at 0.050 s (between lines 2 and 5)\n",
+      stderr: "poses: 11, not judged: 0, flagged stretches: 1\n",
+    }
+  })
+}
+
+test "the poses between states start and end stretches, and angles aren't wrapped" with scenarios {
+  input = """
+    0,0,-60,90,-30,0.5,0
+    1,0,-60,90,-30,3.5,0
+    2,0,-60,90,-30,179,0
+    3,0,-60,90,-30,-179.5,0
+    """
+  with_tool(() => {
+    expect run_command("testdata/ur5.geom --step 2", input: input) == CommandResult {
+      exit_code: 1,
+      stdout: """
+        near singular: from 0 s (line 1) to 0 s (line 1), worst 0.005638 at 0 s (line 1)
+        near singular: from 2 s (line 3) to 2 s (line 3), worst 0.011266 at 2 s (line 3)
+        near singular: from 2.494 s (between lines 3 and 4) to 2.500 s (between lines 3 and 4), worst 0.002823 at 2.500 s (between lines 3 and 4)
+        near singular: from 3 s (line 4) to 3 s (line 4), worst 0.005647 at 3 s (line 4)
+
+        """,
+      stderr: "poses: 271, not judged: 0, flagged stretches: 4\n",
+    }
+  })
+}
+
+test "a move whose time goes back is reported, unless a heading hides it" with scenarios {
+  input = """
+    5,0,-60,90,-30,5.25,0
+    time,1,2,3,4,5,6
+    0.2,0,-60,90,-30,-4.75,0
+    0.1,0,-60,90,-30,5.25,0
+    0.1,0,-60,90,-30,-4.75,0
+    0.05,0,-60,90,-30,-5.5,0
+    """
+  with_tool(() => {
+    expect run_command("testdata/ur5.geom --step 1", input: input) == CommandResult {
+      exit_code: 1,
+      stdout: """
+        move not judged: from 0.2 s (line 3) to 0.1 s (line 4), the time goes back
+        near singular: from 0.100 s (between lines 4 and 5) to 0.100 s (between lines 4 and 5), worst 0.002820 at 0.100 s (between lines 4 and 5)
+
+        """,
+      stderr: "poses: 15, not judged: 1, flagged stretches: 1\n",
+    }
+  })
+}
+
+test "there's no move past an unreadable line or a state outside its limits" with scenarios {
+  input = """
+    1,0,-60,90,-30,5.25,0
+    2,0,-60,172,-30,-4.75,0
+    3,0,-60,90,-30,5.25,0
+    4,0,-60,90
+    5,0,-60,90,-30,-4.75,0
+    6,0,-60,90,-30,-1.25,0
+    """
+  with_tool(() => {
+    expect run_command("testdata/ur5.geom --step 1", input: input) == CommandResult {
+      exit_code: 1,
+      stdout: """
+        outside limits: 2 s (line 2), joint 3 is at 172 (limits -170 to 170)
+        unreadable: line 4, expected 7 fields, but found 4
+        near singular: from 6 s (line 6) to 6 s (line 6), worst 0.014128 at 6 s (line 6)
+
+        """,
+      stderr: "poses: 9, not judged: 2, flagged stretches: 1\n",
+    }
+  })
+}

@@ -4,6 +4,8 @@ import io
 import tasks
 import ./arm { Arm, RebuildFailed }
 import ./history { Pose, has_findings, open_run, stretch_count, unjudged_count }
+import ./manipulability { Angles }
+import ./moves { Move, Step, Waypoint }
 import ./report
 import ./states { Place }
 import ./stretches { FlaggedPose, Stretch, Tracker }
@@ -16,6 +18,8 @@ pub data Totals {
   was_interrupted: Bool = false,
 }
 
+pub data Interrupted {}
+
 // Whether the input was read to its end, and all that was found in it was printed.
 pub spec fn is_review_complete() -> Bool {
   last io.Reader.read_line returned none
@@ -23,14 +27,18 @@ pub spec fn is_review_complete() -> Bool {
     and Monitor.finish returned _
 }
 
-// Whether no line has been unreadable, and every pose has been judged clear.
+// Whether no line has been unreadable, no move has been refused, and every pose has been judged
+// clear.
 pub spec fn is_all_clear() -> Bool {
-  states.parse never failed and every Arm.assess returned verdict { verdict is :clear }
+  states.parse never failed
+    and Move.count_parts never failed
+    and every Arm.assess returned verdict { verdict is :clear }
 }
 
 type Monitor {
   tracker: Tracker = Tracker.new(),
   totals: Totals = Totals {},
+  move_start: Waypoint? = none,                   // The state that the next move would start from.
   poses: ProofOnly<List<Pose>> = proof_only([]),  // All that have been recorded, in order.
 }
   // The tracker has had every verdict, and has lost none.
@@ -41,14 +49,15 @@ type Monitor {
   claim @totals.stretches == stretch_count(@poses) - min(open_run(@poses).size, 1)
 
 // Returns when the input ends or the task is canceled.
-pub fn follow(take input: io.Reader, edit arm: Arm, threshold: Threshold) -> Totals {
+pub fn follow(take input: io.Reader, edit arm: Arm, threshold: Threshold, step: Step?) -> Totals {
   claim before Arm.assess(_, _, used) { identical(used, threshold) }
 
   // However the stream ends, its last stretch is reported, and no stretch is cut short before then.
   claim Monitor.finish.calls.size == 1
   claim before Monitor.record(_, _, _) { not Monitor.finish called }
 
-  // Every pose comes from a line, so a stretch can't be split by a clear one that was made up.
+  // Every pose comes from a line or the move to it, so a stretch can't be split by a clear one that
+  // was made up.
   claim never uses Monitor.record except [Monitor.read_line]
   claim never uses Monitor.read_line except [Monitor.read_lines]
 
@@ -68,7 +77,7 @@ pub fn follow(take input: io.Reader, edit arm: Arm, threshold: Threshold) -> Tot
   }
 
   var monitor = Monitor {}
-  monitor.read_lines(input, edit arm, threshold) catch e {
+  monitor.read_lines(input, edit arm, threshold, step) catch e {
     // A stream that breaks off mustn't take a warning with it.
     totals = monitor.finish()
     if is_interrupted() { return Totals { ..totals, was_interrupted: true } }
@@ -78,9 +87,15 @@ pub fn follow(take input: io.Reader, edit arm: Arm, threshold: Threshold) -> Tot
   monitor.finish()
 }
 
-fn Monitor.read_lines(edit self, take input: io.Reader, edit arm: Arm, threshold: Threshold) {
+fn Monitor.read_lines(
+  edit self,
+  take input: io.Reader,
+  edit arm: Arm,
+  threshold: Threshold,
+  step: Step?,
+) {
   // Every line is passed on as it was read, once and in order, and they're numbered from 1.
-  claim before Monitor.read_line(_, number, line, _, _) {
+  claim before Monitor.read_line(_, number, line, _, _, _) {
     number == io.Reader.read_line.calls.size
       and number == Monitor.read_line.calls.size + 1
       and last io.Reader.read_line returned some(latest)
@@ -88,8 +103,8 @@ fn Monitor.read_lines(edit self, take input: io.Reader, edit arm: Arm, threshold
   }
 
   // However slow the lines that have already been read, a signal waits for one of them at most.
-  claim before Monitor.read_line(_, number, _, _, _) {
-    is_interrupted.calls.size == number and last is_interrupted returned false
+  claim before Monitor.read_line(_, number, _, _, _, _) {
+    is_interrupted.calls.size == number + Move.cut.calls.size and last is_interrupted returned false
   }
 
   claim if succeeds {
@@ -110,40 +125,46 @@ fn Monitor.read_lines(edit self, take input: io.Reader, edit arm: Arm, threshold
   var number = 0
   while input.read_line() is some(line) {
     invariant number == io.Reader.read_line.calls.size and number == Monitor.read_line.calls.size
-    invariant number == is_interrupted.calls.size and Monitor.read_line never failed
+    invariant is_interrupted.calls.size == number + Move.cut.calls.size
+    invariant Monitor.read_line never failed
     invariant @totals.poses == old @totals.poses + Monitor.record.calls.size
     invariant has_findings(@poses) == (has_findings(old @poses) or not is_all_clear())
     invariant @totals.poses == old @totals.poses or Arm.assess called or not is_all_clear()
 
     // Reading only notices a signal once it has run out of buffered lines.
-    if is_interrupted() { fail io.Error { path: input.name, reason: :canceled } }
+    if is_interrupted() { fail Interrupted {} }
 
     number += 1
-    @read_line(number, line, edit arm, threshold)
+    @read_line(number, line, edit arm, threshold, step)
   }
 }
 
-fn Monitor.read_line(edit self, number: Int, line: [u8], edit arm: Arm, threshold: Threshold) {
-  // Each line that isn't skipped is recorded once, at its own place, and with the arm's verdict on
-  // its own angles. If the model couldn't be rebuilt, it's recorded as a crash.
+fn Monitor.read_line(
+  edit self,
+  number: Int,
+  line: [u8],
+  edit arm: Arm,
+  threshold: Threshold,
+  step: Step?,
+) {
+  // Besides the move to it, each line that isn't skipped is recorded once, at its own place. A
+  // state is judged by its own angles.
   claim if succeeds {
-    Monitor.record.calls.size == if states.parse(line) returns :heading | :blank { 0 } else { 1 }
+    Monitor.record.calls.size
+      == Move.cut.calls.size
+        + (if Move.count_parts failed _ { 1 } else { 0 })
+        + (if states.parse(line) returns :heading | :blank { 0 } else { 1 })
+  }
+
+  claim if succeeds and states.parse(line) returns :state(state) {
+    last Monitor.judge(_, place, angles) returned _
+      and place == Place { line: number, time: state.time }
+      and identical(angles, state.angles)
   }
 
   claim before Monitor.record(_, place, verdict) {
-    place.line == number
-      and if states.parse(line) returns :state(state) {
-        place.time == state.time
-          and if Arm.assess failed _ {
-            verdict is :unjudged(:library_crashed)
-          } else {
-            any Arm.assess(_, angles, _) returned answer {
-              identical(angles, state.angles) and identical(answer, verdict)
-            }
-          }
-      } else {
-        verdict is :unjudged(:unreadable(_))
-      }
+    states.parse(line) returns :state(_)
+      or (place.line == number and verdict is :unjudged(:unreadable(_)))
   }
 
   claim @totals.poses == old @totals.poses + Monitor.record.calls.size
@@ -151,25 +172,81 @@ fn Monitor.read_line(edit self, number: Int, line: [u8], edit arm: Arm, threshol
     has_findings(@poses) == (has_findings(old @poses) or not is_all_clear())
   }
 
+  claim if succeeds { Arm.assess never failed }
+
+  parsed = states.parse(line) catch problem {
+    @move_start = none
+    return @record(Place { line: number, time: "" }, :unjudged(:unreadable(problem)))
+  }
+
+  match parsed {
+    :blank => {}
+    :heading => @move_start = none
+    :state(state) => {
+      place = Place { line: number, time: state.time }
+      if step is some(degrees) {
+        @move_to(
+          Waypoint { place, seconds: state.seconds, angles: state.angles },
+          edit arm,
+          threshold,
+          degrees,
+        )
+      }
+
+      @judge(place, state.angles, edit arm, threshold)
+    }
+  }
+}
+
+// Judges the move to this state, if there is one.
+fn Monitor.move_to(edit self, to: Waypoint, edit arm: Arm, threshold: Threshold, step: Step) {
+  start = @move_start.take()
+  if not arm.allows(to.angles) { return }
+
+  @move_start = to
+  if start is some(from) { @judge_move(Move { from, to }, edit arm, threshold, step) }
+}
+
+// Judges the poses between two states.
+fn Monitor.judge_move(edit self, move: Move, edit arm: Arm, threshold: Threshold, step: Step) {
+  parts = move.count_parts(step) catch obstacle {
+    return @record(move.to.place, :unjudged(:bad_move(move.from.place, obstacle)))
+  }
+
+  for done in 1..parts {
+    if is_interrupted() { fail Interrupted {} }
+
+    cut = move.cut(done, parts)
+    @judge(cut.place, cut.angles, edit arm, threshold)
+  }
+}
+
+fn Monitor.judge(edit self, place: Place, angles: Angles, edit arm: Arm, threshold: Threshold) {
+  // The pose is recorded at its own place, and with the arm's verdict on its own angles. If the
+  // model couldn't be rebuilt, it's recorded as a crash.
+  claim before Monitor.record(_, at, verdict) {
+    at == place
+      and if Arm.assess failed _ {
+        verdict is :unjudged(:library_crashed)
+      } else {
+        any Arm.assess(_, asked, _) returned answer {
+          identical(asked, angles) and identical(answer, verdict)
+        }
+      }
+  }
+
   // However often a pose crashes the library, it's recorded once, even if a rebuild fails. That
   // failure stops the stream.
   claim Monitor.record.calls.size <= 1 and Arm.assess.calls.size <= 1
   claim not Arm.assess failed RebuildFailed(_) or Monitor.record called
-  claim if succeeds { Arm.assess never failed }
+  claim if succeeds { Monitor.record called and Arm.assess never failed }
 
-  parsed = states.parse(line) catch problem {
-    return @record(Place { line: number, time: "" }, :unjudged(:unreadable(problem)))
+  verdict = arm.assess(angles, threshold) catch RebuildFailed(failure) {
+    @record(place, :unjudged(:library_crashed))
+    fail failure
   }
 
-  if parsed is :state(state) {
-    place = Place { line: number, time: state.time }
-    verdict = arm.assess(state.angles, threshold) catch RebuildFailed(failure) {
-      @record(place, :unjudged(:library_crashed))
-      fail failure
-    }
-
-    @record(place, verdict)
-  }
+  @record(place, verdict)
 }
 
 fn Monitor.record(edit self, place: Place, verdict: Verdict) {
