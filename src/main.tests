@@ -307,3 +307,20 @@ test "there's no move past an unreadable line or a state outside its limits" wit
     }
   })
 }
+
+test "a state whose values aren't valid still has its moves" with scenarios {
+  sim.allow_panics(1)
+  with_tool(() => {
+    Manipulability.singular_values.answer_next([-1.0; 6])
+    expect run_command("testdata/ur5.geom --step 5", input: state("1", 5) + state("2", -5))
+      == CommandResult {
+        exit_code: 1,
+        stdout: """
+          not judged: 1 s (line 1), the library's values aren't valid
+          near singular: from 1.500 s (between lines 1 and 2) to 1.500 s (between lines 1 and 2), worst 0.000000 at 1.500 s (between lines 1 and 2)
+
+          """,
+        stderr: "poses: 3, not judged: 1, flagged stretches: 1\n",
+      }
+  })
+}

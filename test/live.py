@@ -97,3 +97,29 @@ assert monitor.wait() == -signal.SIGINT
 monitor = start()
 _, log = monitor.communicate(f"0,{pose}\n" * 10)
 assert log.count("manip: overflow") > 10
+
+# A signal ends the run at once in the middle of a move, too. This one has 3,000 such poses.
+monitor = start("--step", "0.01", stderr=subprocess.DEVNULL)
+send(monitor.stdin, f"0,{pose}\n1,{pose.replace('-60', '-90')}\n")
+assert monitor.stdout.readline() == "not judged: 0 s (line 1), the library crashed\n"
+assert monitor.stdout.readline().startswith("not judged: 0.000 s (between lines 1 and 2)")
+os.killpg(monitor.pid, signal.SIGINT)
+crashes = monitor.stdout.read().splitlines()
+assert len(crashes) < 100 and all("between lines 1 and 2" in line for line in crashes)
+assert monitor.wait() == -signal.SIGINT
+
+# The stretch that's open then is reported, as far as the move had got.
+monitor = start("--step", "0.01")
+sweeps = "".join(f"{line},{(-1) ** line * 179},-60,90,-30,0,0\n" for line in range(2, 200))
+send(monitor.stdin, "?\n" + sweeps)
+assert monitor.stdout.readline().startswith("unreadable: line 1")
+time.sleep(0.2)
+os.killpg(monitor.pid, signal.SIGTERM)
+report = monitor.stdout.read()
+totals = re.fullmatch(r"poses: (\d+), not judged: 1, flagged stretches: 1\n", monitor.stderr.read())
+moves, cuts = divmod(int(totals[1]) - 2, 35_800)
+line = 2 + moves
+last = f"(between lines {line} and {line + 1})" if cuts else f"(line {line})"
+end = re.fullmatch(rf"near singular: from 2 s \(line 2\) to (\S+) s {re.escape(last)}, worst .*\n", report)
+assert abs(float(end[1]) - (line + cuts / 35_800)) < 0.00051, report
+assert monitor.wait() == -signal.SIGTERM
