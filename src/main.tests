@@ -324,3 +324,69 @@ test "a state whose values aren't valid still has its moves" with scenarios {
       }
   })
 }
+
+// The wrist is singular at 0, and flagged at 1 and -1. The elbow's limit is 170.
+type Wrist = Int where -6 <= it <= 6
+type Seconds = Int where 0 <= it <= 2
+type Entry = pose(Seconds, Wrist) | bent_too_far(Seconds, Wrist) | heading | comment | garbled
+
+fn Entry.line(self) -> Text {
+  match self {
+    :pose(time, wrist) => state("{time}", wrist)
+    :bent_too_far(time, wrist) => state("{time}", wrist, elbow: 171)
+    :heading => "time,1,2,3,4,5,6\n"
+    :comment => "# a note\n"
+    :garbled => "?\n"
+  }
+}
+
+// Whether a stretch's line covers the state on this line of the stream.
+fn covers(finding: Str, line: Int) -> Bool {
+  if not finding.starts_with("near singular") { return false }
+
+  // This doubles each place's line, so that a pose between two lines can be just past the first.
+  places = finding.split('(').list()[1..3].map(place => {
+    numbers = place.cut(')').0.words().filter_map(word => word.to_int())
+    2 * numbers[0] + numbers.size - 1
+  })
+
+  places[0] <= 2 * line <= places[1]
+}
+
+test "a step never hides a finding" (entries: [Entry; 10]) with scenarios {
+  input = entries.map(entry => entry.line()).join("")
+  with_tool(() => {
+    plain = run_command("testdata/ur5.geom", input: input).stdout
+    stepped = run_command("testdata/ur5.geom --step 1.5", input: input).stdout.lines()
+    for finding in plain.lines() {
+      expect finding.starts_with("near singular") or stepped.has(finding)
+    }
+
+    for i, entry in entries {
+      if entry is :pose(_, -1..=1) { expect stepped.any(finding => covers(finding, i + 1)) }
+    }
+  })
+}
+
+test "a run that passes has no wider gap than the step" (entries: [Entry; 10]) with scenarios {
+  // No pose is flagged at a threshold of 0, so that many runs pass.
+  recording = entries.filter(entry => entry is :pose(_, _) | :comment)
+  input = recording.map(entry => entry.line()).join("")
+  with_tool(() => {
+    if run_command("testdata/ur5.geom -t 0 --step 1.5", input: input).exit_code != 0 { return }
+
+    wrists = Manipulability.singular_values.calls.map(call => call.args.angles[4])
+    for i in 1..wrists.size { expect wrists[i].is_near(wrists[i - 1], 1.5 + 1e-9) }
+    for entry in recording {
+      if entry is :pose(_, wrist) { expect wrists.has(F64(wrist)) }
+    }
+  })
+}
+
+test "no pose on the way to or from a breach is judged" (entries: [Entry; 10]) with scenarios {
+  input = entries.map(entry => entry.line()).join("")
+  with_tool(() => {
+    _ = run_command("testdata/ur5.geom --step 1.5", input: input)
+    expect Manipulability.singular_values.calls.all(call => call.args.angles[2] == 90.0)
+  })
+}

@@ -8,8 +8,10 @@ import os
 import random
 import re
 import subprocess
+from fractions import Fraction
 
 THRESHOLD = 0.03
+BLANKS, HEADING, UNREADABLE = ("", "# a note"), "time,j1,j2,j3,j4,j5,j6", "?"
 
 
 def multiply(a, b):
@@ -104,64 +106,134 @@ def settled_value(reach, joints, angles):
     return None if crashes(joints, moved) or abs(value - THRESHOLD) <= 1e-6 else value
 
 
+def breaches(joints, angles):
+    return [
+        f"joint {number} is at {angle} (limits {low} to {high})"
+        for number, (angle, (*_, low, high)) in enumerate(zip(angles, joints), 1)
+        if angle < low or angle > high
+    ]
+
+
+def poses_on_move(start, end, step):
+    """Cuts a move in exact arithmetic. Each state is a line number, a time and angles."""
+    (line_a, time_a, angles_a), (line_b, time_b, angles_b) = start, end
+    turns = [Fraction(b) - Fraction(a) for a, b in zip(angles_a, angles_b)]
+    parts = math.ceil(max(map(abs, turns)) / (Fraction(step) + Fraction(1, 10**9)))
+    if parts >= 2 and (time_b < time_a or parts > 100_000):
+        why = "the time goes back" if time_b < time_a else "it's too long"
+        yield f"move not judged: from {time_a} s (line {line_a}) to {time_b} s (line {line_b}), {why}"
+        return
+    for done in range(1, parts):
+        share = Fraction(done, parts)
+        time = Fraction(time_a) + share * Fraction(time_b - time_a)
+        seconds = math.floor(time * 1000 + Fraction(1, 2)) / 1000
+        angles = [float(Fraction(a) + share * turn) for a, turn in zip(angles_a, turns)]
+        yield f"{seconds:.3f} s (between lines {line_a} and {line_b})", angles
+
+
+def all_poses(joints, stream, step):
+    """Yields each pose's name and angles, or else the line which says that it wasn't judged."""
+    previous = None
+    for line, entry in enumerate(stream, 1):
+        if entry in BLANKS:
+            continue
+        start, previous = previous, None
+        if entry == UNREADABLE:
+            yield f"unreadable: line {line}, expected 7 fields, but found 1"
+        elif entry != HEADING:
+            time, angles = entry
+            name = f"{time} s (line {line})"
+            if outside := breaches(joints, angles):
+                yield f"outside limits: {name}, {', '.join(outside)}"
+                continue
+            previous = line, time, angles
+            if step and start:
+                yield from poses_on_move(start, previous, step)
+            yield name, angles
+
+
 def expected_report(reach, joints, poses):
     """Returns the report's lines without their worst values, and those values."""
     lines, worst_values, flagged = [], [], {}
-
-    def place(line):
-        return f"{line}.5 s (line {line})"
 
     def end_stretch():
         if flagged:
             start, end, worst = min(flagged), max(flagged), min(flagged, key=flagged.get)
             gaps = end - start + 1 - len(flagged)
             note = f", with {gaps} pose{'s' * (gaps > 1)} not judged" if gaps else ""
-            lines.append(f"near singular: from {place(start)} to {place(end)}, worst X at {place(worst)}{note}")
+            lines.append(
+                f"near singular: from {poses[start][0]} to {poses[end][0]}, worst X at {poses[worst][0]}{note}"
+            )
             worst_values.append(flagged[worst])
             flagged.clear()
 
-    for line, angles in enumerate(poses, 1):
-        outside = [
-            f"joint {number} is at {angle} (limits {low} to {high})"
-            for number, (angle, (*_, low, high)) in enumerate(zip(angles, joints), 1)
-            if angle < low or angle > high
-        ]
-        if outside:
-            lines.append(f"outside limits: {place(line)}, {', '.join(outside)}")
-        elif (value := settled_value(reach, joints, angles)) is None:
-            lines.append(f"not judged: {place(line)}, the library crashed")
+    for index, pose in enumerate(poses):
+        if isinstance(pose, str):
+            lines.append(pose)
+        elif (value := settled_value(reach, joints, pose[1])) is None:
+            lines.append(f"not judged: {pose[0]}, the library crashed")
         elif value < THRESHOLD:
-            flagged[line] = value
+            flagged[index] = value
         else:
             end_stretch()
     end_stretch()
     return lines, worst_values
 
 
-def compare(seed):
+def random_states(rng, joints):
+    return [(line + 0.5, random_pose(rng, joints)) for line in range(1, 151)]
+
+
+def random_recordings(rng, joints):
+    """States whose times sometimes stand still or go back, among lines of every other kind."""
+    stream, time = [], 100.0
+    for _ in range(60):
+        time += rng.choice([1, 1, 1, 0.5, 0, -1])
+        stream.append((time, random_pose(rng, joints)))
+        if rng.random() < 0.3:
+            stream.append(rng.choice([*BLANKS, HEADING, UNREADABLE]))
+    return stream
+
+
+def compare(seed, random_stream, step=None):
     rng = random.Random(seed)
     reach, joints = random_arm(rng)
-    poses = [random_pose(rng, joints) for _ in range(150)]
+    stream = random_stream(rng, joints)
     with open("arm.geom", "w") as geometry:
         print("reach", reach, file=geometry)
         for joint in joints:
             print("joint", *joint, file=geometry)
 
-    stream = "".join(f"{line}.5,{','.join(map(str, pose))}\n" for line, pose in enumerate(poses, 1))
+    written = [e if isinstance(e, str) else ",".join(map(str, [e[0], *e[1]])) for e in stream]
+    options = ["--threshold", str(THRESHOLD)] + (["--step", str(step)] if step else [])
     run = subprocess.run(
-        [os.environ["PROGRAM"], "arm.geom", "--threshold", str(THRESHOLD)],
-        input=stream, capture_output=True, text=True,
+        [os.environ["PROGRAM"], "arm.geom", *options],
+        input="\n".join(written) + "\n", capture_output=True, text=True,
     )
 
+    poses = list(all_poses(joints, stream, step))
     lines, worst_values = expected_report(reach, joints, poses)
+    stretches = len(worst_values)
+    totals = f"poses: {len(poses)}, not judged: {len(lines) - stretches}, flagged stretches: {stretches}"
     worst_value = re.compile(r"(?<=worst )\S+")
-    assert run.returncode == 1, (seed, run.stderr)
+    assert (run.returncode, run.stderr.splitlines()[-1]) == (1, totals), (seed, run.stderr)
     assert worst_value.sub("X", run.stdout).splitlines() == lines, seed
     for printed, expected in zip(worst_value.findall(run.stdout), worst_values):
         assert abs(float(printed) - expected) < 1e-6, (seed, printed, expected)
     return lines
 
 
-report = "\n".join(line for seed in range(12) for line in compare(seed))
-for kind in ("near singular", "outside limits", "the library crashed", "poses not judged"):
-    assert report.count(kind) >= 10, f"the streams hardly try: {kind}"
+def expect_variety(reports, *kinds):
+    report = "\n".join(line for lines in reports for line in lines)
+    for kind in kinds:
+        assert report.count(kind) >= 10, f"the streams hardly try: {kind}"
+
+
+expect_variety(
+    [compare(seed, random_states) for seed in range(12)],
+    "near singular", "outside limits", "the library crashed", "poses not judged",
+)
+expect_variety(
+    [compare(seed, random_recordings, step=60 + 7.5 * seed) for seed in range(12)],
+    "between lines", "the time goes back", "outside limits", "unreadable", "the library crashed",
+)
