@@ -2,10 +2,10 @@
 
 import io
 import tasks
-import ./arm { Arm, RebuildFailed }
+import ./arm { Arm, RebuildFailed, is_within_limits }
 import ./history { Pose, has_findings, open_run, stretch_count, unjudged_count }
 import ./manipulability { Angles }
-import ./moves { Move, Step, Waypoint }
+import ./moves { Cut, Move, Step, Waypoint }
 import ./report
 import ./states { Place }
 import ./stretches { FlaggedPose, Stretch, Tracker }
@@ -51,6 +51,7 @@ type Monitor {
 // Returns when the input ends or the task is canceled.
 pub fn follow(take input: io.Reader, edit arm: Arm, threshold: Threshold, step: Step?) -> Totals {
   claim before Arm.assess(_, _, used) { identical(used, threshold) }
+  claim before Monitor.read_line(_, _, _, _, _, used) { identical(used, step) }
 
   // However the stream ends, its last stretch is reported, and no stretch is cut short before then.
   claim Monitor.finish.calls.size == 1
@@ -59,6 +60,7 @@ pub fn follow(take input: io.Reader, edit arm: Arm, threshold: Threshold, step: 
   // Every pose comes from a line or the move to it, so a stretch can't be split by a clear one that
   // was made up.
   claim never uses Monitor.record except [Monitor.read_line]
+  claim never uses Arm.assess except [Monitor.judge]
   claim never uses Monitor.read_line except [Monitor.read_lines]
 
   // The lines are all read by one loop.
@@ -102,6 +104,15 @@ fn Monitor.read_lines(
       and line == latest
   }
 
+  // The next move starts wherever the last line left it.
+  claim before Monitor.read_line(now, _, _, _, _, _) {
+    if Monitor.read_line never called {
+      identical(now.move_start, old @move_start)
+    } else {
+      last Monitor.read_line(left) returned _ and identical(now.move_start, left.move_start)
+    }
+  }
+
   // However slow the lines that have already been read, a signal waits for one of them at most.
   claim before Monitor.read_line(_, number, _, _, _, _) {
     is_interrupted.calls.size == number + Move.cut.calls.size and last is_interrupted returned false
@@ -127,6 +138,12 @@ fn Monitor.read_lines(
     invariant number == io.Reader.read_line.calls.size and number == Monitor.read_line.calls.size
     invariant is_interrupted.calls.size == number + Move.cut.calls.size
     invariant Monitor.read_line never failed
+    invariant if Monitor.read_line never called {
+      identical(@move_start, old @move_start)
+    } else {
+      last Monitor.read_line(left) returned _ and identical(@move_start, left.move_start)
+    }
+
     invariant @totals.poses == old @totals.poses + Monitor.record.calls.size
     invariant has_findings(@poses) == (has_findings(old @poses) or not is_all_clear())
     invariant @totals.poses == old @totals.poses or Arm.assess called or not is_all_clear()
@@ -160,6 +177,33 @@ fn Monitor.read_line(
     last Monitor.judge(_, place, angles) returned _
       and place == Place { line: number, time: state.time }
       and identical(angles, state.angles)
+  }
+
+  // With a step, each state is moved to before it's judged. Without one, none is.
+  claim if succeeds {
+    Monitor.move_to.calls.size
+      == if step is not none and states.parse(line) returns :state(_) { 1 } else { 0 }
+  }
+
+  claim before Monitor.move_to(now, to, _, _, used) {
+    Monitor.record never called
+      and identical(now.move_start, old @move_start)
+      and identical(some(used), step)
+      and states.parse(line) returns :state(state)
+      and to.place == Place { line: number, time: state.time }
+      and identical(to.seconds, state.seconds)
+      and identical(to.angles, state.angles)
+  }
+
+  claim never uses Monitor.judge_move except [Monitor.move_to]
+
+  // A heading or an unreadable line leaves no state to move from, and a blank line changes nothing.
+  claim if states.parse(line) returns :state(_) | :blank {
+    (Monitor.move_to never called and identical(@move_start, old @move_start))
+      or any Monitor.move_to(_, to, _, _, _) returned _ { identical(@move_start, some(to)) }
+      or fails
+  } else {
+    @move_start is none
   }
 
   claim before Monitor.record(_, place, verdict) {
@@ -200,20 +244,92 @@ fn Monitor.read_line(
 
 // Judges the move to this state, if there is one.
 fn Monitor.move_to(edit self, to: Waypoint, edit arm: Arm, threshold: Threshold, step: Step) {
-  start = @move_start.take()
-  if not arm.allows(to.angles) { return }
+  // There's a move exactly if there's a state to come from, and both are inside the limits.
+  spec has_move = old @move_start is some(start)
+    and is_within_limits(old arm.geometry, start.angles)
+    and is_within_limits(old arm.geometry, to.angles)
+  claim Monitor.judge_move.calls.size == if has_move { 1 } else { 0 }
+  claim before Monitor.judge_move(_, move, _, _, used) {
+    identical(some(move.from), old @move_start) and identical(move.to, to) and identical(used, step)
+  }
 
-  @move_start = to
-  if start is some(from) { @judge_move(Move { from, to }, edit arm, threshold, step) }
+  claim never uses Monitor.record except [Monitor.judge_move]
+  claim identical(@move_start, some(to))
+
+  from = replace(edit @move_start, some(to)) else return
+  if arm.allows(from.angles) and arm.allows(to.angles) {
+    @judge_move(Move { from, to }, edit arm, threshold, step)
+  }
 }
 
 // Judges the poses between two states.
 fn Monitor.judge_move(edit self, move: Move, edit arm: Arm, threshold: Threshold, step: Step) {
+  // Neither end of a move is outside the limits, and nor is any pose on it.
+  proved require is_within_limits(arm.geometry, move.from.angles)
+  proved require is_within_limits(arm.geometry, move.to.angles)
+  claim before Monitor.judge(_, _, angles, _, _) { is_within_limits(old arm.geometry, angles) }
+
+  // Every cut is judged, once and in order, and nothing else is.
+  claim before Monitor.judge(_, place, angles, _, _) {
+    Move.cut.calls.size == Monitor.judge.calls.size + 1
+      and last Move.cut returned cut
+      and identical(cut, Cut { place, angles })
+  }
+
+  claim before Move.cut(whole, done, parts) {
+    identical(whole, move)
+      and done == Move.cut.calls.size + 1
+      and move.count_parts(step) returns counted
+      and parts == counted
+  }
+
+  claim if succeeds {
+    if move.count_parts(step) returns parts {
+      Monitor.judge.calls.size == parts - 1 and Monitor.record.calls.size == parts - 1
+    } else {
+      Monitor.judge never called and Monitor.record.calls.size == 1
+    }
+  }
+
+  // A move that can't be judged is recorded as such, and for the reason that was found.
+  claim before Monitor.record(_, place, verdict) {
+    Move.count_parts returned _
+      or any Move.count_parts failed obstacle {
+        place == move.to.place
+          and identical(verdict, :unjudged(:bad_move(move.from.place, obstacle)))
+      }
+  }
+
+  // A signal waits for one pose at most.
+  claim before Monitor.judge(_, _, _, _, _) {
+    is_interrupted.calls.size == Monitor.judge.calls.size + 1 and last is_interrupted returned false
+  }
+
+  claim if succeeds { is_interrupted.calls.size == Move.cut.calls.size }
+  claim if succeeds {
+    Monitor.record.calls.size == Move.cut.calls.size + if Move.count_parts failed _ { 1 } else { 0 }
+  }
+
+  claim @totals.poses == old @totals.poses + Monitor.record.calls.size
+  claim if succeeds {
+    has_findings(@poses) == (has_findings(old @poses) or not is_all_clear())
+  }
+
+  claim if succeeds { Arm.assess never failed }
+  claim identical(@move_start, old @move_start) and identical(arm.geometry, old arm.geometry)
+
   parts = move.count_parts(step) catch obstacle {
     return @record(move.to.place, :unjudged(:bad_move(move.from.place, obstacle)))
   }
 
   for done in 1..parts {
+    invariant Move.cut.calls.size == done - 1 and Monitor.judge.calls.size == done - 1
+    invariant Monitor.record.calls.size == done - 1 and is_interrupted.calls.size == done - 1
+    invariant @totals.poses == old @totals.poses + Monitor.record.calls.size
+    invariant has_findings(@poses) == (has_findings(old @poses) or not is_all_clear())
+    invariant Arm.assess never failed
+    invariant identical(@move_start, old @move_start) and identical(arm.geometry, old arm.geometry)
+
     if is_interrupted() { fail Interrupted {} }
 
     cut = move.cut(done, parts)
@@ -239,7 +355,14 @@ fn Monitor.judge(edit self, place: Place, angles: Angles, edit arm: Arm, thresho
   // failure stops the stream.
   claim Monitor.record.calls.size <= 1 and Arm.assess.calls.size <= 1
   claim not Arm.assess failed RebuildFailed(_) or Monitor.record called
-  claim if succeeds { Monitor.record called and Arm.assess never failed }
+  claim if succeeds {
+    Monitor.record called and Arm.assess called and Arm.assess never failed
+  }
+
+  claim @totals.poses == old @totals.poses + Monitor.record.calls.size
+  claim if succeeds {
+    has_findings(@poses) == (has_findings(old @poses) or not is_all_clear())
+  }
 
   verdict = arm.assess(angles, threshold) catch RebuildFailed(failure) {
     @record(place, :unjudged(:library_crashed))

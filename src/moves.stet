@@ -3,6 +3,8 @@
 import ./manipulability { Angles, joint_count }
 import ./states { Place }
 
+part proofs/moves
+
 // The most degrees that a joint may turn from one judged pose to the next.
 pub type Step = F64 where it >= 0.01, "must be 0.01 or more"
 
@@ -25,22 +27,63 @@ pub data Move { from: Waypoint, to: Waypoint }
 // A pose between two states.
 pub data Cut { place: Place, angles: Angles }
 
+// Whether, in each of so many parts, no joint turns more than the step and a billionth of a degree.
+spec fn Move.fits(self, parts: Int, step: Step) -> Bool {
+  every i in 0..6 {
+    (@to.angles[i] - @from.angles[i]).abs() / (step + 0.000000001) <= F64(parts)
+  }
+}
+
 // The fewest equal parts in which no joint turns more than the step.
 pub fn Move.count_parts(self, step: Step) -> Parts {
-  var widest_turn = 0.0
-  for i in 0..joint_count {
-    widest_turn = max(widest_turn, (@to.angles[i] - @from.angles[i]).abs())
+  spec goes_back = @to.seconds < @from.seconds
+  claim if succeeds {
+    @fits(result, step) and (result == 1 or not @fits(result - 1, step))
   }
 
-  needed = widest_turn / (step + rounding_allowance)
-  if needed <= 1.0 { return 1 }
+  claim (fails Obstacle.time_goes_back) == (goes_back and not @fits(1, step))
+  claim (fails Obstacle.too_long) == (not goes_back and not @fits(100_000, step))
+
+  var steps: Angles = [0.0; joint_count]
+  for i in 0..joint_count {
+    steps[i] = (@to.angles[i] - @from.angles[i]).abs() / (step + rounding_allowance)
+  }
+
+  if steps.all(count => count <= 1.0) { return 1 }
   if @to.seconds < @from.seconds { fail Obstacle.time_goes_back }
-  needed.ceil().to_int(2, max_parts) else fail Obstacle.too_long
+  if not steps.all(count => count <= F64(max_parts)) { fail Obstacle.too_long }
+
+  var parts = 1
+  for i in 0..joint_count {
+    invariant 1 <= parts <= max_parts
+    invariant every j in 0..i { steps[j] <= F64(parts) }
+    invariant parts == 1 or any j in 0..i { steps[j] > F64(parts - 1) }
+
+    if steps[i] > F64(parts) { parts = round_up(steps[i]) }
+  }
+
+  parts
+}
+
+fn round_up(count: F64) -> Int {
+  require 1.0 <= count <= F64(max_parts)
+  claim F64(result - 1) < count <= F64(result) and 1 <= result <= max_parts
+
+  whole = count.to_int() else panic("the count is in range")
+  if F64(whole) < count { whole + 1 } else { whole }
 }
 
 // The pose that's reached once `done` of the parts are done.
 pub fn Move.cut(self, done: Int, parts: Parts) -> Cut {
   require 0 < done < parts
+
+  claim result.place.earlier_line == @from.place.line and result.place.line == @to.place.line
+  claim every i in 0..joint_count {
+    identical(result.angles[i], interpolate(@from.angles[i], @to.angles[i], done, parts))
+  }
+
+  // Rounding never takes a joint past either end, which may be at its limit.
+  claim every i in 0..joint_count { is_between(result.angles[i], @from.angles[i], @to.angles[i]) }
 
   var angles: Angles = [0.0; joint_count]
   for i in 0..joint_count {
@@ -51,8 +94,23 @@ pub fn Move.cut(self, done: Int, parts: Parts) -> Cut {
   Cut { place: Place { line: @to.place.line, time, earlier_line: @from.place.line }, angles }
 }
 
+spec fn is_between(value: F64, from: F64, to: F64) -> Bool {
+  from.is_nan() or to.is_nan() or from <= value <= to or to <= value <= from
+}
+
+// Whether the value is where a steady change would have it, but for rounding.
+spec fn is_steady(value: F64, from: F64, to: F64, done: Int, parts: Parts) -> Bool {
+  value.abs() <= 1e6
+    and 0 <= done <= parts
+    and value.is_near(from + (to - from) / F64(parts) * F64(done), 1e-8)
+}
+
 fn interpolate(from: F64, to: F64, done: Int, parts: Parts) -> F64 {
   require 0 < done < parts
+
+  spec is_modest = from.abs() <= 1e6 and to.abs() <= 1e6
+  claim is_between(result, from, to)
+  claim if is_modest { is_steady(result, from, to, done, parts) }
 
   // Multiplying first keeps round numbers exact. The other way is for numbers that it overflows.
   gone = (to - from) * F64(done) / F64(parts)
@@ -62,11 +120,34 @@ fn interpolate(from: F64, to: F64, done: Int, parts: Parts) -> F64 {
     from / F64(parts) * F64(parts - done) + to / F64(parts) * F64(done)
   }
 
-  // Either end may be at a joint's limit, so rounding mustn't go past it.
-  value.clamp(min(from, to), max(from, to))
+  prove if is_modest { gone.abs() <= 3e11 }
+  prove if is_modest { (gone - (to - from) / F64(parts) * F64(done)).abs() <= 2e-9 }
+  prove if is_modest { value >= min(from, to) - 2e-9 }
+  prove if is_modest { value <= max(from, to) + 2e-9 }
+  value.max_ignoring_nan(min(from, to)).min_ignoring_nan(max(from, to))
 }
 
 fn time_text(seconds: F64) -> Text {
   text = seconds.to_fixed(3)
   if text == "-0.000" { "0.000" } else { text }
+}
+
+// From one pose of a move to the next, both states included, no joint turns more than the step, but
+// for rounding. Rounding grows with the angles, so this is for those up to a million degrees.
+pub proof fn leaves_no_gap(move: Move, step: Step, parts: Parts, done: Int, joint: Int) {
+  require move.count_parts(step) returns counted and counted == parts
+  require 0 <= done < parts, 0 <= joint < 6
+  require move.from.angles[joint].abs() <= 1e6, move.to.angles[joint].abs() <= 1e6
+
+  spec here = if done == 0 { move.from.angles } else { move.cut(done, parts).angles }
+  spec next = if done + 1 == parts { move.to.angles } else { move.cut(done + 1, parts).angles }
+  claim next[joint].is_near(here[joint], step + 1e-7)
+
+  from = move.from.angles[joint]
+  to = move.to.angles[joint]
+  prove (to - from).abs() / (step + 0.000000001) <= F64(parts)
+  ends_are_steady(from, to, parts)
+  prove is_steady(here[joint], from, to, done, parts)
+  prove is_steady(next[joint], from, to, done + 1, parts)
+  steady_values_are_near(here[joint], next[joint], from, to, done, parts, step)
 }

@@ -1,0 +1,33 @@
+// The arithmetic behind `leaves_no_gap`, for one joint.
+
+part of moves
+
+proof fn ends_are_steady(from: F64, to: F64, parts: Parts) {
+  require from.abs() <= 1e6, to.abs() <= 1e6
+  claim is_steady(from, from, to, 0, parts) and is_steady(to, from, to, parts, parts)
+}
+
+proof fn stride_fits(from: F64, to: F64, parts: Parts, step: Step) {
+  require from.abs() <= 1e6, to.abs() <= 1e6, step <= 1e7
+  require (to - from).abs() / (step + 0.000000001) <= F64(parts)
+  claim ((to - from) / F64(parts)).abs() <= step + 2e-8
+}
+
+proof fn steady_values_are_near(
+  here: F64,
+  next: F64,
+  from: F64,
+  to: F64,
+  done: Int,
+  parts: Parts,
+  step: Step,
+) {
+  require from.abs() <= 1e6, to.abs() <= 1e6, 0 <= done < parts
+  require (to - from).abs() / (step + 0.000000001) <= F64(parts)
+  require is_steady(here, from, to, done, parts), is_steady(next, from, to, done + 1, parts)
+  claim next.is_near(here, step + 1e-7)
+
+  prove (next - here).is_near((to - from) / F64(parts), 5e-8)
+
+  if step <= 1e7 { stride_fits(from, to, parts, step) } else { prove (next - here).abs() <= 3e6 }
+}
