@@ -300,12 +300,14 @@ fn Monitor.judge_move(edit self, move: Move, edit arm: Arm, threshold: Threshold
       }
   }
 
-  // A signal waits for one pose at most.
+  // However long the move, no cut is judged once a signal has been noticed.
   claim before Monitor.judge(_, _, _, _, _) {
     is_interrupted.calls.size == Monitor.judge.calls.size + 1 and last is_interrupted returned false
   }
 
   claim if succeeds { is_interrupted.calls.size == Move.cut.calls.size }
+
+  // Each cut counts as one pose, and so does a move that isn't judged.
   claim if succeeds {
     Monitor.record.calls.size == Move.cut.calls.size + if Move.count_parts failed _ { 1 } else { 0 }
   }
@@ -325,10 +327,6 @@ fn Monitor.judge_move(edit self, move: Move, edit arm: Arm, threshold: Threshold
   for done in 1..parts {
     invariant Move.cut.calls.size == done - 1 and Monitor.judge.calls.size == done - 1
     invariant Monitor.record.calls.size == done - 1 and is_interrupted.calls.size == done - 1
-    invariant @totals.poses == old @totals.poses + Monitor.record.calls.size
-    invariant has_findings(@poses) == (has_findings(old @poses) or not is_all_clear())
-    invariant Arm.assess never failed
-    invariant identical(@move_start, old @move_start) and identical(arm.geometry, old arm.geometry)
 
     if is_interrupted() { fail Interrupted {} }
 

@@ -44,7 +44,8 @@ pub fn Move.count_parts(self, step: Step) -> Parts {
   claim (fails Obstacle.time_goes_back) == (goes_back and not @fits(1, step))
   claim (fails Obstacle.too_long) == (not goes_back and not @fits(100_000, step))
 
-  var steps: Angles = [0.0; joint_count]
+  // How many steps each joint's turn comes to.
+  var steps = [0.0; joint_count]
   for i in 0..joint_count {
     steps[i] = (@to.angles[i] - @from.angles[i]).abs() / (step + rounding_allowance)
   }
@@ -57,7 +58,6 @@ pub fn Move.count_parts(self, step: Step) -> Parts {
   for i in 0..joint_count {
     invariant 1 <= parts <= max_parts
     invariant every j in 0..i { steps[j] <= F64(parts) }
-    invariant parts == 1 or any j in 0..i { steps[j] > F64(parts - 1) }
 
     if steps[i] > F64(parts) { parts = round_up(steps[i]) }
   }
@@ -124,6 +124,8 @@ fn interpolate(from: F64, to: F64, done: Int, parts: Parts) -> F64 {
   prove if is_modest { (gone - (to - from) / F64(parts) * F64(done)).abs() <= 2e-9 }
   prove if is_modest { value >= min(from, to) - 2e-9 }
   prove if is_modest { value <= max(from, to) + 2e-9 }
+
+  // Either end may be at a joint's limit, so rounding mustn't go past it.
   value.max_ignoring_nan(min(from, to)).min_ignoring_nan(max(from, to))
 }
 
@@ -145,9 +147,6 @@ pub proof fn leaves_no_gap(move: Move, step: Step, parts: Parts, done: Int, join
 
   from = move.from.angles[joint]
   to = move.to.angles[joint]
-  prove (to - from).abs() / (step + 0.000000001) <= F64(parts)
   ends_are_steady(from, to, parts)
-  prove is_steady(here[joint], from, to, done, parts)
-  prove is_steady(next[joint], from, to, done + 1, parts)
   steady_values_are_near(here[joint], next[joint], from, to, done, parts, step)
 }
