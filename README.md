@@ -18,10 +18,22 @@ Without the second file it reads standard input, and prints each stretch as it e
 the stretch that's still open. `--threshold 0.05` replaces the default of 0.02. Standard error gets
 the totals, and a trace of each crash.
 
+**Use `--step 1`,** or only the states are judged, and a singular pose between two of them is missed.
+It cuts the move from each state to the next into equal parts, in which no joint turns more than one
+degree, and judges each cut like a state. Here the wrist swings from 5.25 to -4.75 degrees between
+two states that are both clear:
+
+    $ out/singularity-monitor testdata/ur5.geom testdata/wrist_swing.csv --step 1 2> log.txt
+    near singular: from 0.040 s (between lines 2 and 3) to 0.070 s (between lines 2 and 3), worst 0.002820 at 0.050 s (between lines 2 and 3)
+
+The step may be any number of 0.01 or more. There's no move across a heading or an unreadable line,
+or to or from a state outside its limits. A move that needs a cut is reported as not judged if its
+time goes back, or if it has more than 100,000 parts.
+
 | Exit code | Meaning |
 |-|-|
 | 0 | Every pose was judged, and none was flagged. |
-| 1 | Some pose was flagged or wasn't judged. |
+| 1 | Some pose was flagged, or some pose or move wasn't judged. |
 | 2 | The review is incomplete: a bad option or file, no states, a failed rebuild or lost output. |
 | 101 | The monitor itself failed, and the report may lack its last stretch. |
 
@@ -48,8 +60,17 @@ that fails too, or if the scaled value is within 0.000001 of the threshold. A cr
   refused if some A is longer.
 - **A last line that was cut off isn't noticed** if it still has seven numbers. An angle of 400 that
   was cut to 40 is judged as 40.
-- **A singular pose between two states is missed.** Only the states are judged, so a wrist that steps
-  from 5 to -5 degrees gets no warning.
+- **Without `--step`, a singular pose between two states is missed.** A wrist that goes from 5 to -5
+  degrees gets no warning.
+
+Even with `--step`:
+
+- **The real arm may not move steadily between states,** as on a straight tool path. The monitor
+  takes all six angles and the time to change steadily together.
+- **A dip that's narrower than the step can be missed.**
+- **A logger that wraps its angles shows sweeps that never happened.** A move from 179 to -179 is
+  taken to pass through 0.
+- **A repeated heading hides the move across it,** since a heading begins a new recording.
 
 ## What's proved
 
@@ -57,17 +78,26 @@ The proofs cover the Stet code, whatever the input and the library's answers are
 about a run that's killed, or that ends in a panic.
 
 - **The exit code** of a review is 0 only if the input was read to its end, had a pose, had no
-  unreadable line, and every pose was judged clear. It's 1 only if the input was read to its end,
-  some pose wasn't clear or some line was unreadable, and every finding was written. That a good
-  run doesn't give up with 2 is only tested. A file's end is where it was when the run began.
+  unreadable line and no move that couldn't be judged, and every pose was judged clear. It's 1 only
+  if the input was read to its end, some pose wasn't clear, some line was unreadable or some move
+  couldn't be judged, and every finding was written. That a good run doesn't give up with 2 is only
+  tested. A file's end is where it was when the run began.
 - **Lines** are read by one loop and taken once each, in order, and a state has the time and the
   angles on its line. A line is only skipped if it's blank, is a `#` comment with no CR in it, or
   has the shape of a heading: it begins with "time", and either has no number in place of an angle
   or numbers the joints from 1 to 6. Accepting every well-formed state and heading, telling a heading
   from a lost sample such as `timeout,,,,,,`, and leaving the reader's buffer alone between lines,
   are only tested.
-- **Before each line,** the monitor asks whether it has been interrupted, and only goes on if it
-  hasn't. That a signal changes the answer is only tested.
+- **With `--step`, there's a move** to a state from the one before it exactly if both are inside their
+  limits, and no heading or unreadable line has come between them. Without it, there's none.
+- **A move is cut** into the fewest parts in which no joint turns more than the step and a billionth
+  of a degree. It's reported instead exactly if it needs a cut and its time goes back, or it needs
+  more than 100,000 parts. Otherwise each cut is judged once, in order, and before the later state.
+- **A cut** is never outside the limits. From one pose of a move to the next, both states included,
+  no joint turns more than the step and a ten-millionth of a degree. That bound is proved for angles
+  up to a million degrees. A cut's time is only tested.
+- **Before each line and each cut,** the monitor asks whether it has been interrupted, and only goes
+  on if it hasn't. That a signal changes the answer is only tested.
 - **A pose that's judged** is flagged exactly when the smallest value that the library gave for it,
   divided by the reach, is below the threshold in the options. That value is for its own angles, or
   for its moved ones.
@@ -79,7 +109,7 @@ about a run that's killed, or that ends in a panic.
 - **A state gets the verdict "outside limits"** exactly when one of its angles is outside its joint's
   limits, and the library is never asked about such a state, even at moved angles. The verdict has
   each such joint, with its angle and its limits.
-- **Any other state** is tried at its own angles, and once more, at moved ones, exactly if that
+- **Any other state, and each cut,** is tried at its own angles, and once more, at moved ones, exactly if that
   crashes. It only goes unjudged if its last try fails, if a second try is that near the threshold,
   or if a rebuild fails. A try asks the library once, unless it finds a joint at a half turn and
   counts that as a crash. The proof stops at `Arm.ask_library`, the one line that makes the call.
@@ -88,12 +118,13 @@ about a run that's killed, or that ends in a panic.
   unless the write fails. It has the first, the last and the lowest of the flagged poses since the
   last clear one, so a crash never splits or repeats it. Which of several equally low poses is
   named, and the count of poses not judged inside it, are only tested.
-- **Each pose that isn't judged is printed once,** unless the write fails, on a line that says so and
-  gives its line number. The rest of that line is only tested.
+- **Each pose or move that isn't judged is printed once,** unless the write fails, on a line that
+  says so and gives its line numbers. The rest of that line is only tested.
 - **Nothing else** goes to standard output during a review.
 - **The totals** count the poses, those not judged and the stretches. A pose counts once, however
-  often it crashes the library. Their line on standard error is only tested.
-- **After each crash,** there's no second try and no next line until a call on the model has
+  often it crashes the library, and a move that isn't judged counts as one pose. Their line on
+  standard error is only tested.
+- **After each crash,** there's no second try and no next pose until a call on the model has
   succeeded. That this call rebuilds the model is only tested.
 
 ## What's checked as it runs
@@ -105,7 +136,8 @@ about a run that's killed, or that ends in a panic.
 ## What's only tested
 
 Besides the parts named above: all of the C code, and so the geometry file and the singular values
-themselves, the options and the default threshold, opening the files, and signals. The tests crash
-the real library, get invalid values from it, compare whole reports with an independent model's on
-random arms, try very large and very small units of length, hold 10,000 poses at a half turn to five
-seconds, and run a stream of a million states, which takes about ten seconds.
+themselves, the options and the default threshold, opening the files, signals, and that `--step` never
+hides a finding. The tests crash the real library, get invalid values from it, compare whole reports
+with an independent model's on random arms, with and without a step, try very large and very small
+units of length, hold 10,000 poses at a half turn to five seconds, judge a move of 100,000 parts, and
+run a stream of a million states, which takes about ten seconds. A cut costs about as much as a state.
