@@ -1,8 +1,10 @@
 # Notes
 
 ## Open questions
-- **Is the billionth of a degree allowed to each part of a move, or once to the whole move?** It's
-  allowed to each part, so a turn of 10.000000005 degrees has 10 parts at `--step 1`, and not 11.
+- **With `--wrap`, what if the short way goes past a joint's limit?** Rule 3 is kept, so each cut
+  that's past it is reported as outside limits, and isn't judged. That's so for 165 to -165 with
+  limits of ±170, and for 175 to -175 with limits of ±180. But if the same motion fits inside the
+  limits a whole turn away, it's judged there: with limits of ±360, 355 to 5 is taken as -5 to 5.
 
 ## Rules that must always hold
 1. A pose is flagged exactly when its smallest singular value, divided by the reach, is below the
@@ -10,8 +12,8 @@
    millionth of a degree above its own.
 2. Every flagged stretch is reported once, with its true start, end and worst value, even when it
    spans a crash.
-3. A joint state outside its limits is reported as such, and is never judged, by its own angles or
-   by moved ones. Neither is any pose on a move to or from it.
+3. A joint state or a cut that's outside its limits is reported as such, and is never judged, by its
+   own angles or by moved ones. Neither is any pose on a move to or from such a state.
 4. No pose is judged by singular values that are negative or aren't sorted largest first.
 5. After a crash, the stream goes on with a model of the same arm, rebuilt from its file.
 6. A pose that wasn't judged never passes for a safe one.
@@ -20,10 +22,13 @@
 8. Each pose is counted once, and reported as not judged at most once, however often it crashes the
    library.
 9. With `--step`, a run only exits with 0 if, within each recording, no joint turns more than the
-   step (but for rounding) from one judged pose to the next.
+   step (but for rounding) from one judged pose to the next. With `--wrap`, whole turns don't count.
 10. `--step` never hides a finding: every state that's flagged without it lies in a reported stretch
     with it, and every line that isn't a stretch is still printed. That's of a run that isn't stopped
     early, by a signal or a failed rebuild.
+11. `--wrap` changes no answer if no angle differs by more than 180 from one state to the next.
+12. Each state is flagged, clear or not judged alike with and without `--wrap`. That too is of a run
+    that isn't stopped early.
 
 ## Moves
 - Without `--step`, only the states are judged. The step is a number of 0.01 or more.
@@ -32,10 +37,12 @@
   begin one.
 - There's no move across an unreadable line, or to or from a state outside its limits, and no line
   is printed about one. A state that the library failed on still has its moves.
-- All six angles and the time change steadily together. Angles aren't wrapped, so 170 to -170 passes
+- All six angles and the time change steadily together. Without `--wrap`, 170 to -170 passes
   through 0.
 - A move is cut into the fewest equal parts in which no joint turns more than the step plus a
-  billionth of a degree. Each cut is a pose, and rounding never puts it outside the limits.
+  billionth of a degree. Each cut is a pose, and rounding never puts it past either end of the move.
+- The billionth of a degree is allowed to each part of a move, so a turn of 10.000000005 degrees has
+  10 parts at `--step 1`, and not 11.
 - The cuts are judged in order, when the later state arrives and before it. They're judged, counted
   and gathered into stretches just as states are.
 - The report names a cut as `0.045 s (between lines 3 and 4)`. Its time has three decimals, a tie is
@@ -45,6 +52,18 @@
   then judged as usual. Equal times are fine, and a move that needs no cut is never reported.
 - A signal or a failed rebuild stops the run even in the middle of a move. The rest of the move and
   its later state are then neither judged nor counted.
+
+## The short way
+- `--wrap` takes no value. Without `--step`, it exits with 2 and says that it needs `--step`.
+- With it, each joint's turn is the later angle minus the earlier, with as few whole turns added or
+  taken away as bring it to 180 or less, in either direction. So 175 to -175 turns 10 degrees through
+  180, and 180 to -180 doesn't turn.
+- A billionth of a degree over 180 counts as 180, which keeps the direction that it was written in.
+  So 45 to -135 passes through 0, and 0 to 540 through 90.
+- These turns decide how many parts a move has, and so whether it's reported instead of being judged.
+  States are still read, judged and named as written.
+- A cut's angle runs on from the earlier state's, so one that's past a limit may be reported at 185,
+  where the logger would write -175.
 
 ## Other rules
 - The Jacobian's three rotation rows are multiplied by the reach, so that every singular value is a
