@@ -27,6 +27,36 @@ pub data Move { from: Waypoint, to: Waypoint }
 // A pose between two states.
 pub data Cut { place: Place, angles: Angles }
 
+// The same move, with each joint going the short way round. Its ends are the same poses, but their
+// angles may be whole turns from those that were written.
+pub fn Move.short_way(self) -> Move {
+  var move = copy self
+  for i in 0..joint_count {
+    (move.from.angles[i], move.to.angles[i]) = short_ends(@from.angles[i], @to.angles[i])
+  }
+
+  move
+}
+
+// Where one joint starts and ends, if it goes the short way.
+fn short_ends(from: F64, to: F64) -> (F64, F64) {
+  if is_short(to - from) { return (from, to) }
+
+  (from, from + short_turn(to - from))
+}
+
+fn is_short(turn: F64) -> Bool { turn.abs() <= 180.0 + rounding_allowance }
+
+// Takes away as few whole turns as leave a short one.
+fn short_turn(difference: F64) -> F64 {
+  rest = difference % 360.0
+  if is_short(rest) { rest } else { rest - whole_turn_toward(rest) }
+}
+
+fn whole_turn_toward(direction: F64) -> F64 {
+  if direction > 0.0 { 360.0 } else { -360.0 }
+}
+
 // Whether, in each of so many parts, no joint turns more than the step and a billionth of a degree.
 spec fn Move.fits(self, parts: Int, step: Step) -> Bool {
   every i in 0..6 {

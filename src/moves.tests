@@ -90,3 +90,55 @@ test "a move is cut as exact arithmetic would cut it" (
     }
   }
 }
+
+// Where each joint starts and ends, in the short way of a move in which they all make the same
+// turn.
+fn short_way_ends(from: F64, to: F64) -> (F64, F64) {
+  move = turn(from, to).short_way()
+  expect move == turn(move.from.angles[0], move.to.angles[0])
+  (move.from.angles[0], move.to.angles[0])
+}
+
+test "the short way takes away whole turns, in either direction" {
+  expect short_way_ends(175.0, -175.0) == (175.0, 185.0)
+  expect short_way_ends(-178.5, 178.5) == (-178.5, -181.5)
+  expect short_way_ends(355.0, 5.0) == (355.0, 365.0)
+  expect short_way_ends(180.0, -180.0) == (180.0, 180.0)
+  expect short_way_ends(5.25, 727.25) == (5.25, 7.25)
+  expect short_way_ends(0.0, 1e20) == (0.0, -80.0)
+}
+
+test "a half turn keeps its direction, with a billionth of a degree for rounding" {
+  sign = each(1.0, -1.0)
+  expect short_way_ends(sign * 45.0, sign * -135.0) == (sign * 45.0, sign * -135.0)
+  expect short_way_ends(0.0, sign * each(540.0, 900.0)) == (0.0, sign * 180.0)
+  expect short_way_ends(0.0, sign * each(180.0000000009, 540.0000000009)).1 * sign > 180.0
+  expect short_way_ends(0.0, sign * each(180.0000000011, 540.0000000011)).1 * sign < -179.0
+}
+
+test "each joint goes its own short way" {
+  from = [170.0, 0.1, -170.0, 0.0, 5.25, 176.0]
+  expect move_between(from, [-170.0, 0.3, 170.0, 180.0, -4.75, -174.0]).short_way()
+    == move_between(from, [190.0, 0.3, -190.0, 180.0, -4.75, 186.0])
+}
+
+test "a difference that overflows is still too long" {
+  expect turn(-1.7e308, 1.7e308).short_way().count_parts(1.0) fails :too_long
+}
+
+// Eighths of a right angle, so that half turns and whole ones are often drawn.
+type Eighths = Int where -100 <= it <= 100
+
+test "the short way is the one that exact arithmetic finds" (
+  from: Hundredths,
+  apart: Eighths,
+  is_round: Bool,
+  rest: Hundredths,
+) {
+  to = from + 1125 * apart + if is_round { 0 } else { rest }
+  var exact = to - from
+  while exact.abs() > 18_000 { exact -= 36_000 * exact.sign() }
+
+  (start, end) = short_way_ends(F64(from) / 100.0, F64(to) / 100.0)
+  expect start == F64(from) / 100.0 and end.is_near(F64(from + exact) / 100.0, 1e-12)
+}
