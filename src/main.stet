@@ -1,4 +1,4 @@
-// singularity-monitor GEOMETRY [STATES] [--threshold NUMBER] [--step DEGREES]
+// singularity-monitor GEOMETRY [STATES] [--threshold NUMBER] [--step DEGREES [--wrap]]
 
 import cli
 import grants
@@ -9,7 +9,7 @@ import tasks
 import ./arm { Arm, RebuildFailed }
 import ./manipulability { Manipulability }
 import ./monitor { Interrupted, Totals }
-import ./moves { Step }
+import ./moves { Step, Stepping }
 import ./verdicts { Threshold }
 
 // Every pose reaches the library by way of the check of its limits.
@@ -25,7 +25,8 @@ data Options {
   states: cli.FileOrDash?,      // lines of a time and six angles in degrees, or else standard input
   threshold: Threshold = 0.02,  // flag a pose if its smallest singular value / reach is below this
   step: Step?,                  // also judge poses between the states, at most this far apart
-}
+  wrap: Bool,                   // with --step, take the short way round, for a logger that wraps
+} where step is not none or not wrap, "--wrap needs --step"
 
 Options is cli.Cli {
   geometry as "GEOMETRY",
@@ -33,6 +34,8 @@ Options is cli.Cli {
   threshold as "-t --threshold NUMBER",
   step as "--step DEGREES"
 }
+
+fn Options.stepping(self) -> Stepping? { Stepping { step: try @step, wraps: @wrap } }
 
 table Outcome | exit_code: u8 {
   all_clear   | 0
@@ -76,7 +79,7 @@ fn watch(edit arm: Arm, options: Options) -> Outcome {
 
   totals = {
     input = io.reader_or_stdin(options.states?.path())
-    monitor.follow(input, edit arm, options.threshold, options.step)
+    monitor.follow(input, edit arm, options.threshold, options.stepping())
   } catch e {
     return give_up(match e {
       io.Error(problem) => "{problem.unquoted()}"
@@ -111,9 +114,12 @@ fn run(options: Options) -> Outcome {
 fn main() -> u8 {
   claim cli.read<Options> failed _ or is_earned(result)
 
-  claim before monitor.follow(_, _, threshold, step) {
+  claim before monitor.follow(_, _, threshold, stepping) {
     any cli.read<Options> returned options {
-      identical(threshold, options.threshold) and identical(step, options.step)
+      identical(threshold, options.threshold) and match stepping {
+        some(given) => identical(some(given.step), options.step) and given.wraps == options.wrap
+        none => options.step is none
+      }
     }
   }
 

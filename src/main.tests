@@ -390,3 +390,87 @@ test "no pose on the way to or from a breach is judged" (entries: [Entry; 10]) w
     expect Manipulability.singular_values.calls.all(call => call.args.angles[2] == 90.0)
   })
 }
+
+test "--wrap needs --step, and takes no value" with scenarios {
+  with_tool(() => {
+    alone = run_command("testdata/ur5.geom --wrap clear.csv")
+    expect alone.exit_code == 2 and alone.stdout == ""
+    expect alone.stderr.contains("--wrap needs --step")
+    expect run_command("testdata/ur5.geom --step 1 --wrap=1 clear.csv").exit_code == 2
+    expect run_command("testdata/ur5.geom --step 1 --wrap clear.csv").exit_code == 0
+  })
+}
+
+test "a wrapped angle is only taken for a sweep without --wrap" with scenarios {
+  input = "0,0,-178.5,90,-30,90,0\n0.1,0,178.5,90,-30,90,0\n"
+  with_tool(() => {
+    expect run_command("testdata/ur5.geom --step 1 --wrap", input: input)
+      == CommandResult { stderr: "poses: 4, not judged: 0, flagged stretches: 0\n" }
+    expect run_command("testdata/ur5.geom --step 1", input: input) == CommandResult {
+      exit_code: 1,
+      stdout: """
+        near singular: from 0.010 s (between lines 1 and 2) to 0.011 s (between lines 1 and 2), worst 0.003695 at 0.010 s (between lines 1 and 2)
+        near singular: from 0.060 s (between lines 1 and 2) to 0.061 s (between lines 1 and 2), worst 0.003695 at 0.061 s (between lines 1 and 2)
+
+        """,
+      stderr: "poses: 358, not judged: 0, flagged stretches: 2\n",
+    }
+  })
+}
+
+test "a singular pose on the short way is found, there and back" with scenarios {
+  input = """
+    0,0,-60,90,-30,175.25,0
+    0.1,0,-60,90,-30,-174.75,0
+    0.2,0,-60,90,-30,175.25,0
+    """
+  with_tool(() => {
+    expect run_command("testdata/ur5.geom --step 1 --wrap", input: input) == CommandResult {
+      exit_code: 1,
+      stdout: """
+        near singular: from 0.030 s (between lines 1 and 2) to 0.060 s (between lines 1 and 2), worst 0.002823 at 0.050 s (between lines 1 and 2)
+        near singular: from 0.140 s (between lines 2 and 3) to 0.170 s (between lines 2 and 3), worst 0.002823 at 0.150 s (between lines 2 and 3)
+
+        """,
+      stderr: "poses: 21, not judged: 0, flagged stretches: 2\n",
+    }
+  })
+}
+
+test "a difference of just 180 stays as written" with scenarios {
+  input = """
+    0,0,-60,90,-30,45.25,0
+    1.8,0,-60,90,-30,-134.75,0
+    3.6,0,-60,90,-30,45.25,0
+    """
+  with_tool(() => {
+    expect run_command("testdata/ur5.geom --step 1 --wrap", input: input) == CommandResult {
+      exit_code: 1,
+      stdout: """
+        near singular: from 0.440 s (between lines 1 and 2) to 0.470 s (between lines 1 and 2), worst 0.002820 at 0.450 s (between lines 1 and 2)
+        near singular: from 3.130 s (between lines 2 and 3) to 3.160 s (between lines 2 and 3), worst 0.002820 at 3.150 s (between lines 2 and 3)
+
+        """,
+      stderr: "poses: 361, not judged: 0, flagged stretches: 2\n",
+    }
+  })
+}
+
+test "a cut that the short way takes past a limit is reported, and never judged" with scenarios {
+  input = state("0", 90, elbow: 160) + state("1", 90, elbow: -160)
+  with_tool(() => {
+    expect run_command("testdata/ur5.geom --step 10 --wrap", input: input) == CommandResult {
+      exit_code: 1,
+      stdout: """
+        outside limits: 0.500 s (between lines 1 and 2), joint 3 is at 180 (limits -170 to 170)
+        outside limits: 0.750 s (between lines 1 and 2), joint 3 is at 190 (limits -170 to 170)
+        near singular: from 0.250 s (between lines 1 and 2) to 0.250 s (between lines 1 and 2), worst 0.010034 at 0.250 s (between lines 1 and 2)
+
+        """,
+      stderr: "poses: 5, not judged: 2, flagged stretches: 1\n",
+    }
+
+    expect Manipulability.singular_values.calls.map(call => call.args.angles[2])
+      == [160.0, 170.0, -160.0]
+  })
+}

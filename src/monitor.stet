@@ -5,7 +5,7 @@ import tasks
 import ./arm { Arm, RebuildFailed, is_within_limits }
 import ./history { Pose, has_findings, open_run, stretch_count, unjudged_count }
 import ./manipulability { Angles }
-import ./moves { Cut, Move, Step, Waypoint }
+import ./moves { Cut, Move, Step, Stepping, Waypoint }
 import ./report
 import ./states { Place }
 import ./stretches { FlaggedPose, Stretch, Tracker }
@@ -49,9 +49,14 @@ type Monitor {
   claim @totals.stretches == stretch_count(@poses) - min(open_run(@poses).size, 1)
 
 // Returns when the input ends or the task is canceled.
-pub fn follow(take input: io.Reader, edit arm: Arm, threshold: Threshold, step: Step?) -> Totals {
+pub fn follow(
+  take input: io.Reader,
+  edit arm: Arm,
+  threshold: Threshold,
+  stepping: Stepping?,
+) -> Totals {
   claim before Arm.assess(_, _, used) { identical(used, threshold) }
-  claim before Monitor.read_line(_, _, _, _, _, used) { identical(used, step) }
+  claim before Monitor.read_line(_, _, _, _, _, used) { identical(used, stepping) }
 
   // However the stream ends, its last stretch is reported, and no stretch is cut short before then.
   claim Monitor.finish.calls.size == 1
@@ -79,7 +84,7 @@ pub fn follow(take input: io.Reader, edit arm: Arm, threshold: Threshold, step: 
   }
 
   var monitor = Monitor {}
-  monitor.read_lines(input, edit arm, threshold, step) catch e {
+  monitor.read_lines(input, edit arm, threshold, stepping) catch e {
     // A stream that breaks off mustn't take a warning with it.
     totals = monitor.finish()
     if is_interrupted() { return Totals { ..totals, was_interrupted: true } }
@@ -94,7 +99,7 @@ fn Monitor.read_lines(
   take input: io.Reader,
   edit arm: Arm,
   threshold: Threshold,
-  step: Step?,
+  stepping: Stepping?,
 ) {
   // Every line is passed on as it was read, once and in order, and they're numbered from 1.
   claim before Monitor.read_line(_, number, line, _, _, _) {
@@ -152,7 +157,7 @@ fn Monitor.read_lines(
     if is_interrupted() { fail Interrupted {} }
 
     number += 1
-    @read_line(number, line, edit arm, threshold, step)
+    @read_line(number, line, edit arm, threshold, stepping)
   }
 }
 
@@ -162,7 +167,7 @@ fn Monitor.read_line(
   line: [u8],
   edit arm: Arm,
   threshold: Threshold,
-  step: Step?,
+  stepping: Stepping?,
 ) {
   // Besides the move to it, each line that isn't skipped is recorded once, at its own place. A
   // state is judged by its own angles.
@@ -182,13 +187,13 @@ fn Monitor.read_line(
   // With a step, each state is moved to before it's judged. Without one, none is.
   claim if succeeds {
     Monitor.move_to.calls.size
-      == if step is not none and states.parse(line) returns :state(_) { 1 } else { 0 }
+      == if stepping is not none and states.parse(line) returns :state(_) { 1 } else { 0 }
   }
 
   claim before Monitor.move_to(now, to, _, _, used) {
     Monitor.record never called
       and identical(now.move_start, old @move_start)
-      and identical(some(used), step)
+      and identical(some(used), stepping)
       and states.parse(line) returns :state(state)
       and to.place == Place { line: number, time: state.time }
       and identical(to.seconds, state.seconds)
@@ -228,12 +233,12 @@ fn Monitor.read_line(
     :heading => @move_start = none
     :state(state) => {
       place = Place { line: number, time: state.time }
-      if step is some(degrees) {
+      if stepping is some(given) {
         @move_to(
           Waypoint { place, seconds: state.seconds, angles: state.angles },
           edit arm,
           threshold,
-          degrees,
+          given,
         )
       }
 
@@ -243,14 +248,33 @@ fn Monitor.read_line(
 }
 
 // Judges the move to this state, if there is one.
-fn Monitor.move_to(edit self, to: Waypoint, edit arm: Arm, threshold: Threshold, step: Step) {
+fn Monitor.move_to(
+  edit self,
+  to: Waypoint,
+  edit arm: Arm,
+  threshold: Threshold,
+  stepping: Stepping,
+) {
   // There's a move exactly if there's a state to come from, and both are inside the limits.
   spec has_move = old @move_start is some(start)
     and is_within_limits(old arm.geometry, start.angles)
     and is_within_limits(old arm.geometry, to.angles)
   claim Monitor.judge_move.calls.size == if has_move { 1 } else { 0 }
+
+  // It's the move as written, or its short way if the logger wraps.
   claim before Monitor.judge_move(_, move, _, _, used) {
-    identical(some(move.from), old @move_start) and identical(move.to, to) and identical(used, step)
+    identical(used, stepping.step)
+      and old @move_start is some(start)
+      and if stepping.wraps {
+        identical(move, Move { from: start, to }.short_way())
+      } else {
+        identical(move, Move { from: start, to })
+      }
+  }
+
+  // Only a short way can lead outside the limits.
+  claim before Monitor.judge(_, _, angles, _, _) {
+    stepping.wraps or is_within_limits(old arm.geometry, angles)
   }
 
   claim never uses Monitor.record except [Monitor.judge_move]
@@ -258,16 +282,21 @@ fn Monitor.move_to(edit self, to: Waypoint, edit arm: Arm, threshold: Threshold,
 
   from = replace(edit @move_start, some(to)) else return
   if arm.allows(from.angles) and arm.allows(to.angles) {
-    @judge_move(Move { from, to }, edit arm, threshold, step)
+    var move = Move { from, to }
+    if stepping.wraps { move = move.short_way() }
+    @judge_move(move, edit arm, threshold, stepping.step)
   }
 }
 
 // Judges the poses between two states.
 fn Monitor.judge_move(edit self, move: Move, edit arm: Arm, threshold: Threshold, step: Step) {
-  // Neither end of a move is outside the limits, and nor is any pose on it.
-  proved require is_within_limits(arm.geometry, move.from.angles)
-  proved require is_within_limits(arm.geometry, move.to.angles)
-  claim before Monitor.judge(_, _, angles, _, _) { is_within_limits(old arm.geometry, angles) }
+  // If neither end of a move is outside the limits, nor is any pose on it. A short way may end
+  // outside them, and then the arm refuses those cuts as it would states.
+  spec ends_are_inside = is_within_limits(old arm.geometry, move.from.angles)
+    and is_within_limits(old arm.geometry, move.to.angles)
+  claim before Monitor.judge(_, _, angles, _, _) {
+    if ends_are_inside { is_within_limits(old arm.geometry, angles) }
+  }
 
   // Every cut is judged, once and in order, and nothing else is.
   claim before Monitor.judge(_, place, angles, _, _) {

@@ -8,6 +8,9 @@ part proofs/moves
 // The most degrees that a joint may turn from one judged pose to the next.
 pub type Step = F64 where it >= 0.01, "must be 0.01 or more"
 
+// How moves are judged. If the logger wraps its angles, each joint goes the short way round.
+pub data Stepping { step: Step, wraps: Bool }
+
 const rounding_allowance = 1e-9
 const max_parts = 100_000
 

@@ -53,6 +53,34 @@ printf '%s,180,-60,90,-30,90,%s\n' 0 0 1 1000 > states.csv
 review 0 'poses: 100001, not judged: 0, flagged stretches: 0' wide.geom --step 0.01 < /dev/null
 test "$(grep -c 'manip: overflow' err)" -le 2
 
+# With --wrap, any number of whole turns is taken away.
+sed '/0.09465/s/-360  360/-1000  1000/' "$ur5" > wide_wrist.geom
+printf '%s,0,-60,90,-30,%s,0\n' 0 355.25 0.1 5.25 0.2 727.25 > states.csv
+review 1 'poses: 13, not judged: 0, flagged stretches: 1' wide_wrist.geom --step 1 --wrap <<'END'
+near singular: from 0.030 s (between lines 1 and 2) to 0.060 s (between lines 1 and 2), worst 0.002820 at 0.050 s (between lines 1 and 2)
+END
+
+# One joint may wrap while another passes a singular pose.
+cat > states.csv <<'END'
+0,0,-60,90,-30,5.25,176
+# joint 6 wraps while the wrist passes 0
+0.1,0,-60,90,-30,-4.75,-174
+END
+review 1 'poses: 11, not judged: 0, flagged stretches: 1' "$ur5" --step 1 --wrap <<'END'
+near singular: from 0.040 s (between lines 1 and 3) to 0.070 s (between lines 1 and 3), worst 0.002820 at 0.050 s (between lines 1 and 3)
+END
+
+# The short turns decide whether a time that goes back is reported.
+printf '%s,0,-60,90,-30,90,%s\n' 2 180 1 -180 0.5 177 > states.csv
+review 1 'poses: 4, not judged: 1, flagged stretches: 0' "$ur5" --step 1 --wrap <<'END'
+move not judged: from 1 s (line 2) to 0.5 s (line 3), the time goes back
+END
+
+# A short way has its cuts at a half turn judged by their second try, for one crash.
+printf '%s,0,-60,90,-30,90,%s\n' 0 175 1 -175 2 175 3 180 4 -180 > states.csv
+review 0 'poses: 27, not judged: 0, flagged stretches: 0' "$ur5" --step 1 --wrap < /dev/null
+test "$(grep -c 'manip: overflow' err)" = 1
+
 # A rebuild that fails in the middle of a move stops the run, and the open stretch is reported.
 cp "$ur5" arm.geom
 : > out
