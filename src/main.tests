@@ -474,3 +474,11 @@ test "a cut that the short way takes past a limit is reported, and never judged"
       == [160.0, 170.0, -160.0]
   })
 }
+
+test "a logger that wraps at 360 doesn't put a joint past a limit of 360" with scenarios {
+  input = "0,355,-60,90,-30,90,0\n1,5,-60,90,-30,90,0\n2,355,-60,90,-30,90,0\n"
+  with_tool(() => {
+    expect run_command("testdata/ur5.geom --step 1 --wrap", input: input)
+      == CommandResult { stderr: "poses: 21, not judged: 0, flagged stretches: 0\n" }
+  })
+}

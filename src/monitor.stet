@@ -266,7 +266,7 @@ fn Monitor.move_to(
     identical(used, stepping.step)
       and old @move_start is some(start)
       and if stepping.wraps {
-        identical(move, Move { from: start, to }.short_way())
+        identical(move, Move { from: start, to }.short_way(old arm.geometry))
       } else {
         identical(move, Move { from: start, to })
       }
@@ -283,7 +283,7 @@ fn Monitor.move_to(
   from = replace(edit @move_start, some(to)) else return
   if arm.allows(from.angles) and arm.allows(to.angles) {
     var move = Move { from, to }
-    if stepping.wraps { move = move.short_way() }
+    if stepping.wraps { move = move.short_way(arm.geometry) }
     @judge_move(move, edit arm, threshold, stepping.step)
   }
 }

@@ -1,6 +1,6 @@
 // The motion from one joint state to the next, and the poses that it's cut into.
 
-import ./manipulability { Angles, joint_count }
+import ./manipulability { Angles, Geometry, Joint, joint_count }
 import ./states { Place }
 
 part proofs/moves
@@ -32,20 +32,34 @@ pub data Cut { place: Place, angles: Angles }
 
 // The same move, with each joint going the short way round. Its ends are the same poses, but their
 // angles may be whole turns from those that were written.
-pub fn Move.short_way(self) -> Move {
+pub fn Move.short_way(self, geometry: Geometry) -> Move {
   var move = copy self
-  for i in 0..joint_count {
-    (move.from.angles[i], move.to.angles[i]) = short_ends(@from.angles[i], @to.angles[i])
+  for i, joint in geometry.joints {
+    (move.from.angles[i], move.to.angles[i]) = short_ends(joint, @from.angles[i], @to.angles[i])
   }
 
   move
 }
 
 // Where one joint starts and ends, if it goes the short way.
-fn short_ends(from: F64, to: F64) -> (F64, F64) {
+fn short_ends(joint: Joint, from: F64, to: F64) -> (F64, F64) {
   if is_short(to - from) { return (from, to) }
 
-  (from, from + short_turn(to - from))
+  // The logger doesn't say which turn the joint was on. If limits of 360 rule out 355 to 365, it
+  // went from -5 to 5.
+  turn = short_turn(to - from)
+  other = from + whole_turn_toward(to - from)
+  start = if not has_room(joint, from, turn) and has_room(joint, other, turn) {
+    other
+  } else {
+    from
+  }
+
+  (start, start + turn)
+}
+
+fn has_room(joint: Joint, start: F64, turn: F64) -> Bool {
+  joint.low <= start <= joint.high and joint.low <= start + turn <= joint.high
 }
 
 fn is_short(turn: F64) -> Bool { turn.abs() <= 180.0 + rounding_allowance }

@@ -91,10 +91,16 @@ test "a move is cut as exact arithmetic would cut it" (
   }
 }
 
+fn limited_to(low: F64, high: F64) -> Geometry {
+  Geometry { reach: 1.0, joints: [Joint { a: 0.0, alpha: 0.0, d: 0.0, offset: 0.0, low, high }; 6] }
+}
+
+const unlimited = limited_to(F64.min_value(), F64.max_value())
+
 // Where each joint starts and ends, in the short way of a move in which they all make the same
 // turn.
-fn short_way_ends(from: F64, to: F64) -> (F64, F64) {
-  move = turn(from, to).short_way()
+fn short_way_ends(from: F64, to: F64, geometry: Geometry = unlimited) -> (F64, F64) {
+  move = turn(from, to).short_way(geometry)
   expect move == turn(move.from.angles[0], move.to.angles[0])
   (move.from.angles[0], move.to.angles[0])
 }
@@ -118,12 +124,12 @@ test "a half turn keeps its direction, with a billionth of a degree for rounding
 
 test "each joint goes its own short way" {
   from = [170.0, 0.1, -170.0, 0.0, 5.25, 176.0]
-  expect move_between(from, [-170.0, 0.3, 170.0, 180.0, -4.75, -174.0]).short_way()
+  expect move_between(from, [-170.0, 0.3, 170.0, 180.0, -4.75, -174.0]).short_way(unlimited)
     == move_between(from, [190.0, 0.3, -190.0, 180.0, -4.75, 186.0])
 }
 
 test "a difference that overflows is still too long" {
-  expect turn(-1.7e308, 1.7e308).short_way().count_parts(1.0) fails :too_long
+  expect turn(-1.7e308, 1.7e308).short_way(unlimited).count_parts(1.0) fails :too_long
 }
 
 // Eighths of a right angle, so that half turns and whole ones are often drawn.
@@ -141,4 +147,32 @@ test "the short way is the one that exact arithmetic finds" (
 
   (start, end) = short_way_ends(F64(from) / 100.0, F64(to) / 100.0)
   expect start == F64(from) / 100.0 and end.is_near(F64(from + exact) / 100.0, 1e-12)
+}
+
+test "the short way is taken a whole turn away if it only fits the limits there" {
+  ur5 = limited_to(-360.0, 360.0)
+  expect short_way_ends(355.0, 5.0, ur5) == (-5.0, 5.0)
+  expect short_way_ends(-355.0, -5.0, ur5) == (5.0, -5.0)
+  expect short_way_ends(-355.0, 355.0, ur5) == (5.0, -5.0)
+  expect short_way_ends(355.0, 0.0, ur5) == (355.0, 360.0)
+  expect short_way_ends(175.0, -175.0, ur5) == (175.0, 185.0)
+}
+
+test "a short way that fits nowhere runs on from the earlier state" {
+  expect short_way_ends(165.0, -165.0, limited_to(-170.0, 170.0)) == (165.0, 195.0)
+  expect short_way_ends(-175.0, 175.0, limited_to(-180.0, 180.0)) == (-175.0, -185.0)
+}
+
+test "the short way only leaves the limits if it would on every turn" (angles: [Eighths; 4]) {
+  [low, first, second, high] = angles.sorted().map(angle => 11.25 * F64(angle)) else return
+  (from, to) = each((first, second), (second, first))
+  (start, end) = short_way_ends(from, to, limited_to(low, high))
+  expect (start - from) % 360.0 == 0.0 and (end - to) % 360.0 == 0.0
+
+  for turns in -7..=7 {
+    shift = 360.0 * F64(turns)
+    if low <= min(start, end) + shift and max(start, end) + shift <= high {
+      expect low <= start <= high and low <= end <= high
+    }
+  }
 }
