@@ -482,3 +482,63 @@ test "a logger that wraps at 360 doesn't put a joint past a limit of 360" with s
       == CommandResult { stderr: "poses: 21, not judged: 0, flagged stretches: 0\n" }
   })
 }
+
+// The wrist is singular at each half turn, and outside its limits past two of them.
+type HalfTurns = Int where -2 <= it <= 2
+data Sample { time: Seconds, half_turns: HalfTurns, off: Wrist }
+
+fn Sample.wrist(self) -> Int { 180 * @half_turns + @off }
+
+// The fraction keeps every cut off a half turn, where the library would crash.
+fn uneven_state(time: Seconds, wrist: Int) -> Text { "{time},0,-60,90,-30,{F64(wrist) + 0.37},0\n" }
+
+test "--wrap changes nothing unless an angle jumps over 180" (samples: [Sample; 8]) with scenarios {
+  var input = "", wrist = 0
+  for sample in samples {
+    wrist = sample.wrist().clamp(wrist - 180, wrist + 180)
+    input.add(uneven_state(sample.time, wrist))
+  }
+
+  with_tool(() => {
+    expect run_command("testdata/ur5.geom --step 20 --wrap", input: input)
+      == run_command("testdata/ur5.geom --step 20", input: input)
+  })
+}
+
+type Fate = clear | flagged | not_judged
+
+// What a report says of the state on this line of the stream.
+fn fate(report: Str, line: Int) -> Fate {
+  for finding in report.lines() {
+    is_about_a_pose = finding.starts_with("outside limits") or finding.starts_with("not judged")
+    if is_about_a_pose and finding.contains("(line {line})") { return :not_judged }
+  }
+
+  if report.lines().any(finding => covers(finding, line)) { :flagged } else { :clear }
+}
+
+test "each state fares alike with and without --wrap" (samples: [Sample; 8]) with scenarios {
+  input = samples.map(sample => uneven_state(sample.time, sample.wrist())).join("")
+  with_tool(() => {
+    wrapped = run_command("testdata/ur5.geom --step 20 --wrap", input: input).stdout
+    written = run_command("testdata/ur5.geom --step 20", input: input).stdout
+    for line in 1..=samples.size { expect fate(wrapped, line) == fate(written, line) }
+  })
+}
+
+test "with --wrap, a run that passes has no wider gap than the step, but for whole turns" (
+  samples: [Sample; 4],
+) with scenarios {
+  input = samples.map(sample => uneven_state(0, sample.wrist())).join("")
+  with_tool(() => {
+    if run_command("testdata/ur5.geom -t 0 --step 20 --wrap", input: input).exit_code != 0 {
+      return
+    }
+
+    wrists = Manipulability.singular_values.calls.map(call => call.args.angles[4])
+    for i in 1..wrists.size {
+      gap = (wrists[i] - wrists[i - 1]).floor_mod(360.0)
+      expect min(gap, 360.0 - gap) <= 20.0 + 1e-9
+    }
+  })
+}

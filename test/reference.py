@@ -69,11 +69,11 @@ def scaled_smallest(reach, joints, angles):
     return low / reach
 
 
-def random_arm(rng):
+def random_arm(rng, least_limit):
     unit = rng.choice([1, 1000])
     joints = [
         (unit * rng.uniform(-0.4, 0.4), rng.uniform(-180, 180), unit * rng.uniform(-0.4, 0.4),
-         rng.choice([0, 90, -90]), rng.randint(-400, -280), rng.randint(280, 400))
+         rng.choice([0, 90, -90]), rng.randint(-400, -least_limit), rng.randint(least_limit, 400))
         for _ in range(6)
     ]
     return unit * rng.uniform(1, 2), joints
@@ -114,10 +114,22 @@ def breaches(joints, angles):
     ]
 
 
-def poses_on_move(start, end, step):
+def short_way(joint, a, b):
+    """A joint's first angle and its turn. It starts as near to a as its limits leave room for."""
+    *_, low, high = joint
+    turn = b - a
+    while abs(turn) > 180 + Fraction(1, 10**9):
+        turn += -360 if turn > 0 else 360
+    starts = [a + 360 * whole for whole in sorted(range(-3, 4), key=abs)]
+    return next((s for s in starts if low <= s <= high and low <= s + turn <= high), a), turn
+
+
+def poses_on_move(joints, start, end, step, wrap):
     """Cuts a move in exact arithmetic. Each state is a line number, a time and angles."""
     (line_a, time_a, angles_a), (line_b, time_b, angles_b) = start, end
     turns = [Fraction(b) - Fraction(a) for a, b in zip(angles_a, angles_b)]
+    if wrap:
+        angles_a, turns = zip(*map(short_way, joints, map(Fraction, angles_a), map(Fraction, angles_b)))
     parts = math.ceil(max(map(abs, turns)) / (Fraction(step) + Fraction(1, 10**9)))
     if parts >= 2 and (time_b < time_a or parts > 100_000):
         why = "the time goes back" if time_b < time_a else "it's too long"
@@ -128,10 +140,12 @@ def poses_on_move(start, end, step):
         time = Fraction(time_a) + share * Fraction(time_b - time_a)
         seconds = math.floor(time * 1000 + Fraction(1, 2)) / 1000
         angles = [float(Fraction(a) + share * turn) for a, turn in zip(angles_a, turns)]
-        yield f"{seconds:.3f} s (between lines {line_a} and {line_b})", angles
+        name = f"{seconds:.3f} s (between lines {line_a} and {line_b})"
+        outside = breaches(joints, angles)
+        yield f"outside limits: {name}, {', '.join(outside)}" if outside else (name, angles)
 
 
-def all_poses(joints, stream, step):
+def all_poses(joints, stream, step, wrap):
     """Yields each pose's name and angles, or else the line which says that it wasn't judged."""
     previous = None
     for line, entry in enumerate(stream, 1):
@@ -148,7 +162,7 @@ def all_poses(joints, stream, step):
                 continue
             previous = line, time, angles
             if step and start:
-                yield from poses_on_move(start, previous, step)
+                yield from poses_on_move(joints, start, previous, step, wrap)
             yield name, angles
 
 
@@ -195,9 +209,16 @@ def random_recordings(rng, joints):
     return stream
 
 
-def compare(seed, random_stream, step=None):
+def with_cuts_rounded(line):
+    """A state's angle is printed as it was read, but a cut's has the rounding of its arithmetic."""
+    if "between lines" not in line:
+        return line
+    return re.sub(r"(?<=is at )\S+", lambda angle: f"{float(angle[0]):.8f}", line)
+
+
+def compare(seed, random_stream, step=None, wrap=False):
     rng = random.Random(seed)
-    reach, joints = random_arm(rng)
+    reach, joints = random_arm(rng, least_limit=120 if wrap else 280)
     stream = random_stream(rng, joints)
     with open("arm.geom", "w") as geometry:
         print("reach", reach, file=geometry)
@@ -205,19 +226,20 @@ def compare(seed, random_stream, step=None):
             print("joint", *joint, file=geometry)
 
     written = [e if isinstance(e, str) else ",".join(map(str, [e[0], *e[1]])) for e in stream]
-    options = ["--threshold", str(THRESHOLD)] + (["--step", str(step)] if step else [])
+    options = ["--threshold", str(THRESHOLD)] + (["--step", str(step)] if step else []) + ["--wrap"] * wrap
     run = subprocess.run(
         [os.environ["PROGRAM"], "arm.geom", *options],
         input="\n".join(written) + "\n", capture_output=True, text=True,
     )
 
-    poses = list(all_poses(joints, stream, step))
+    poses = list(all_poses(joints, stream, step, wrap))
     lines, worst_values = expected_report(reach, joints, poses)
     stretches = len(worst_values)
     totals = f"poses: {len(poses)}, not judged: {len(lines) - stretches}, flagged stretches: {stretches}"
     worst_value = re.compile(r"(?<=worst )\S+")
     assert (run.returncode, run.stderr.splitlines()[-1]) == (1, totals), (seed, run.stderr)
-    assert worst_value.sub("X", run.stdout).splitlines() == lines, seed
+    report = worst_value.sub("X", run.stdout).splitlines()
+    assert list(map(with_cuts_rounded, report)) == list(map(with_cuts_rounded, lines)), seed
     for printed, expected in zip(worst_value.findall(run.stdout), worst_values):
         assert abs(float(printed) - expected) < 1e-6, (seed, printed, expected)
     return lines
@@ -236,4 +258,12 @@ expect_variety(
 expect_variety(
     [compare(seed, random_recordings, step=60 + 7.5 * seed) for seed in range(12)],
     "between lines", "the time goes back", "outside limits", "unreadable", "the library crashed",
+)
+
+# Some of these arms' limits are too narrow for the short way, so cuts are outside them too.
+wrapped = [compare(seed, random_recordings, step=20 + 2.5 * seed, wrap=True) for seed in range(12)]
+expect_variety(wrapped, "the time goes back", "unreadable", "the library crashed")
+expect_variety(
+    [[line for line in lines if "between lines" in line] for lines in wrapped],
+    "near singular", "outside limits",
 )
