@@ -33,6 +33,17 @@ pub data Cut { place: Place, angles: Angles }
 // The same move, with each joint going the short way round. Its ends are the same poses, but their
 // angles may be whole turns from those that were written.
 pub fn Move.short_way(self, geometry: Geometry) -> Move {
+  claim result.from.place == @from.place and identical(result.from.seconds, @from.seconds)
+  claim result.to.place == @to.place and identical(result.to.seconds, @to.seconds)
+  claim every i in 0..6 {
+    goes_short_way(@from.angles[i], @to.angles[i], result.from.angles[i], result.to.angles[i])
+  }
+
+  // A move in which no angle jumps is left just as it is.
+  claim if every i in 0..6 { (@to.angles[i] - @from.angles[i]).abs() <= 180.0 } {
+    identical(result, self)
+  }
+
   var move = copy self
   for i, joint in geometry.joints {
     (move.from.angles[i], move.to.angles[i]) = short_ends(joint, @from.angles[i], @to.angles[i])
@@ -41,14 +52,28 @@ pub fn Move.short_way(self, geometry: Geometry) -> Move {
   move
 }
 
+// Whether a joint that's logged at `from` and `to` takes the short way by going from `start` to
+// `end`.
+spec fn goes_short_way(from: F64, to: F64, start: F64, end: F64) -> Bool {
+  if (to - from).abs() <= 180.000000001 { return identical(start, from) and identical(end, to) }
+
+  (identical(start, from) or identical(start, from + 360.0) or identical(start, from - 360.0))
+    and identical(end, start + short_turn(to - from))
+}
+
 // Where one joint starts and ends, if it goes the short way.
 fn short_ends(joint: Joint, from: F64, to: F64) -> (F64, F64) {
+  claim goes_short_way(from, to, result.0, result.1)
+
+  // No sweep is left. Rounding grows with the angles, so this is for those up to a million degrees.
+  claim if from.abs() <= 1e6 and to.abs() <= 1e6 { (result.1 - result.0).abs() <= 180.00000001 }
+
   if is_short(to - from) { return (from, to) }
 
   // The logger doesn't say which turn the joint was on. If limits of 360 rule out 355 to 365, it
   // went from -5 to 5.
   turn = short_turn(to - from)
-  other = from + whole_turn_toward(to - from)
+  other = if to > from { from + 360.0 } else { from - 360.0 }
   start = if not has_room(joint, from, turn) and has_room(joint, other, turn) {
     other
   } else {
@@ -66,12 +91,19 @@ fn is_short(turn: F64) -> Bool { turn.abs() <= 180.0 + rounding_allowance }
 
 // Takes away as few whole turns as leave a short one.
 fn short_turn(difference: F64) -> F64 {
-  rest = difference % 360.0
-  if is_short(rest) { rest } else { rest - whole_turn_toward(rest) }
-}
+  // The remainder is exact, and has the difference's sign, so a half turn keeps its direction.
+  spec remainder = difference % 360.0
+  claim if difference.abs() <= 2e6 {
+    result.abs() <= 180.000000001
+      and if remainder.abs() <= 180.000000001 {
+        result == remainder
+      } else {
+        result == remainder - 360.0 or result == remainder + 360.0
+      }
+  }
 
-fn whole_turn_toward(direction: F64) -> F64 {
-  if direction > 0.0 { 360.0 } else { -360.0 }
+  rest = difference % 360.0
+  if is_short(rest) { rest } else if rest > 0.0 { rest - 360.0 } else { rest + 360.0 }
 }
 
 // Whether, in each of so many parts, no joint turns more than the step and a billionth of a degree.
