@@ -30,6 +30,17 @@ The step may be any number of 0.01 or more. There's no move across a heading or 
 or to or from a state outside its limits. A move that needs a cut is reported as not judged if its
 time goes back, or if it has more than 100,000 parts.
 
+**Add `--wrap` if the logger wraps its angles.** It needs `--step`. Each joint then takes the short
+way from one state to the next, so 175 to -175 turns 10 degrees through 180. A difference of just 180
+stays as written. Here a shoulder turns three degrees, and is logged as going from -178.5 to 178.5:
+
+    $ out/singularity-monitor testdata/ur5.geom testdata/shoulder_wrap.csv --step 1 --wrap
+    poses: 4, not judged: 0, flagged stretches: 0
+
+Without `--wrap`, that's a sweep of 357 degrees, with two stretches that never happened. If the short
+way can't be taken inside a joint's limits, as from 165 to -165 with limits of ±170, the cuts that
+are past them are reported as outside limits. So give a joint that turns without end wide limits.
+
 | Exit code | Meaning |
 |-|-|
 | 0 | Every pose was judged, and none was flagged. |
@@ -69,7 +80,9 @@ Even with `--step`:
   takes all six angles and the time to change steadily together.
 - **A dip that's narrower than the step can be missed.**
 - **A logger that wraps its angles shows sweeps that never happened.** A move from 179 to -179 is
-  taken to pass through 0.
+  taken to pass through 0, unless you add `--wrap`.
+- **`--wrap` is only for such loggers,** since a turn of more than 180 degrees between two states
+  looks just like a wrap. The monitor then judges the short way, and misses the real one.
 - **A repeated heading hides the move across it,** since a heading begins a new recording.
 
 ## What's proved
@@ -90,12 +103,18 @@ about a run that's killed, or that ends in a panic.
   are only tested.
 - **With `--step`, there's a move** to a state from the one before it exactly if both are inside their
   limits, and no heading or unreadable line has come between them. Without it, there's none.
+- **With `--wrap`,** a joint whose angles differ by 180 degrees and a billionth, or less, moves just
+  as it does without. Any other turns by its difference less whole turns, which comes to no more than
+  180 and a hundred-millionth, from its earlier angle or a whole turn from that. That turn is proved
+  for angles up to a million degrees, and choosing the start that fits the limits is only tested.
+  States are judged by their angles as written.
 - **A move is cut** into the fewest parts in which no joint turns more than the step and a billionth
   of a degree. It's reported instead exactly if it needs a cut and its time goes back, or it needs
   more than 100,000 parts. Otherwise each cut is judged once, in order, and before the later state.
-- **A cut** is never outside the limits. From one pose of a move to the next, both states included,
-  no joint turns more than the step and a ten-millionth of a degree. That bound is proved for angles
-  up to a million degrees. A cut's time is only tested.
+- **A cut** is never outside the limits, unless `--wrap` takes an end of its move outside them. From
+  one pose of a move to the next, both ends included, no joint turns more than the step and a
+  ten-millionth of a degree. That bound is proved for ends up to a million degrees. A cut's time is
+  only tested.
 - **Before each line and each cut,** the monitor asks whether it has been interrupted, and only goes
   on if it hasn't. That a signal changes the answer is only tested.
 - **A pose that's judged** is flagged exactly when the smallest value that the library gave for it,
@@ -106,10 +125,10 @@ about a run that's killed, or that ends in a panic.
   or if a joint is at a half turn. Spotting a half turn, that it would really crash the library, and
   waiting for that joint's first crash are only tested. So is that moving a pose changes its value
   by less than 0.000001, which needs a reach that's about right.
-- **A state gets the verdict "outside limits"** exactly when one of its angles is outside its joint's
-  limits, and the library is never asked about such a state, even at moved angles. The verdict has
-  each such joint, with its angle and its limits.
-- **Any other state, and each cut,** is tried at its own angles, and once more, at moved ones, exactly if that
+- **A state or a cut gets the verdict "outside limits"** exactly when one of its angles is outside its
+  joint's limits, and the library is never asked about such a pose, even at moved angles. The verdict
+  has each such joint, with its angle and its limits.
+- **Any other pose** is tried at its own angles, and once more, at moved ones, exactly if that
   crashes. It only goes unjudged if its last try fails, if a second try is that near the threshold,
   or if a rebuild fails. A try asks the library once, unless it finds a joint at a half turn and
   counts that as a crash. The proof stops at `Arm.ask_library`, the one line that makes the call.
@@ -136,8 +155,10 @@ about a run that's killed, or that ends in a panic.
 ## What's only tested
 
 Besides the parts named above: all of the C code, and so the geometry file and the singular values
-themselves, the options and the default threshold, opening the files, signals, and that `--step` never
-hides a finding. The tests crash the real library, get invalid values from it, compare whole reports
-with an independent model's on random arms, with and without a step, try very large and very small
-units of length, hold 10,000 poses at a half turn to five seconds, judge a move of 100,000 parts, and
-run a stream of a million states, which takes about ten seconds. A cut costs about as much as a state.
+themselves, the options and the default threshold, opening the files, signals, that `--step` never
+hides a finding, that each state fares alike with and without `--wrap`, and that the whole report is
+the same with it if no angle jumps by more than 180. The tests crash the real library, get invalid
+values from it, compare whole reports with an independent model's on random arms, with and without a
+step and `--wrap`, try very large and very small units of length, hold 10,000 poses at a half turn to
+five seconds, judge a move of 100,000 parts, and run a stream of a million states, which takes about
+ten seconds. A cut costs about as much as a state.
