@@ -87,64 +87,78 @@ Even with `--step`:
 
 ## What's proved
 
-The proofs cover the Stet code, whatever the input and the library's answers are. They say nothing
-about a run that's killed, or that ends in a panic.
+The proofs cover the Stet code, whatever the input and the library's answers are. A pose here is a
+state or a cut. These gaps apply to all of the rules:
 
-- **The exit code** of a review is 0 only if the input was read to its end, had a pose, had no
-  unreadable line and no move that couldn't be judged, and every pose was judged clear. It's 1 only
-  if the input was read to its end, some pose wasn't clear, some line was unreadable or some move
-  couldn't be judged, and every finding was written. That a good run doesn't give up with 2 is only
-  tested. A file's end is where it was when the run began.
-- **Lines** are read by one loop and taken once each, in order, and a state has the time and the
-  angles on its line. A line is only skipped if it's blank, is a `#` comment with no CR in it, or
-  has the shape of a heading: it begins with "time", and either has no number in place of an angle
-  or numbers the joints from 1 to 6. Accepting every well-formed state and heading, telling a heading
-  from a lost sample such as `timeout,,,,,,`, and leaving the reader's buffer alone between lines,
-  are only tested.
-- **With `--step`, there's a move** to a state from the one before it exactly if both are inside their
-  limits, and no heading or unreadable line has come between them. Without it, there's none.
-- **With `--wrap`,** a joint whose angles differ by 180 degrees and a billionth, or less, moves just
-  as it does without. Any other turns by its difference less whole turns, which comes to no more than
-  180 and a hundred-millionth, from its earlier angle or a whole turn from that. That turn is proved
-  for angles up to a million degrees, and choosing the start that fits the limits is only tested.
-  States are judged by their angles as written.
-- **A move is cut** into the fewest parts in which no joint turns more than the step and a billionth
-  of a degree. It's reported instead exactly if it needs a cut and its time goes back, or it needs
-  more than 100,000 parts. Otherwise each cut is judged once, in order, and before the later state.
-- **A cut** is never outside the limits, unless `--wrap` takes an end of its move outside them. From
-  one pose of a move to the next, both ends included, no joint turns more than the step and a
-  ten-millionth of a degree. That bound is proved for ends up to a million degrees. A cut's time is
-  only tested.
-- **Before each line and each cut,** the monitor asks whether it has been interrupted, and only goes
-  on if it hasn't. That a signal changes the answer is only tested.
-- **A pose that's judged** is flagged exactly when the smallest value that the library gave for it,
-  divided by the reach, is below the threshold in the options. That value is for its own angles, or
-  for its moved ones.
-- **Moved angles** are the pose's own plus a millionth of a degree. They never settle it within
-  0.000001 of the threshold. They're only tried if the library's call on its own angles has crashed,
-  or if a joint is at a half turn. Spotting a half turn, that it would really crash the library, and
-  waiting for that joint's first crash are only tested. So is that moving a pose changes its value
-  by less than 0.000001, which needs a reach that's about right.
-- **A state or a cut gets the verdict "outside limits"** exactly when one of its angles is outside its
-  joint's limits, and the library is never asked about such a pose, even at moved angles. The verdict
-  has each such joint, with its angle and its limits.
-- **Any other pose** is tried at its own angles, and once more, at moved ones, exactly if that
-  crashes. It only goes unjudged if its last try fails, if a second try is that near the threshold,
-  or if a rebuild fails. A try asks the library once, unless it finds a joint at a half turn and
-  counts that as a crash. The proof stops at `Arm.ask_library`, the one line that makes the call.
-  That it only fails on a crash or on invalid values, and telling the two apart, are only tested.
-- **Each stretch is printed once,** at the next clear pose or when the stream ends or breaks off,
-  unless the write fails. It has the first, the last and the lowest of the flagged poses since the
-  last clear one, so a crash never splits or repeats it. Which of several equally low poses is
-  named, and the count of poses not judged inside it, are only tested.
-- **Each pose or move that isn't judged is printed once,** unless the write fails, on a line that
-  says so and gives its line numbers. The rest of that line is only tested.
-- **Nothing else** goes to standard output during a review.
-- **The totals** count the poses, those not judged and the stretches. A pose counts once, however
-  often it crashes the library, and a move that isn't judged counts as one pose. Their line on
-  standard error is only tested.
-- **After each crash,** there's no second try and no next pose until a call on the model has
-  succeeded. That this call rebuilds the model is only tested.
+- The proofs say nothing about a run that's killed, or that ends in a panic.
+- The rules on printing hold unless a write fails. That a failed write gives exit code 2 is only
+  tested.
+- The proofs stop at the call to the library. That it only fails on a crash or on invalid values,
+  and telling those two apart, are only tested.
+- The rules on how far a joint turns are proved for angles up to a million degrees.
+
+### The exit code and the input
+
+- **A review only exits with 0** if it read the input to its end, found a pose, and judged every
+  pose clear, with no unreadable line and no move left unjudged. A file's end is where it was when
+  the run began.
+- **It only exits with 1** if it read the input to its end, and some pose wasn't clear, some line
+  was unreadable or some move couldn't be judged. That a good run doesn't give up with 2 is only
+  tested.
+- **Each line is taken once, in order,** and a state has the time and the angles on its line. That
+  every well-formed line is accepted, and that no input is dropped between lines, are only tested.
+- **A line is only skipped** if it's blank, is a `#` comment with no CR in it, or looks like a
+  heading: "time" and then six fields, which either aren't numbers or are 1 to 6. Telling a heading
+  from a lost sample such as `timeout,,,,,,` is only tested.
+- **The monitor looks for an interruption before each line and each cut,** and stops if it finds
+  one. That a signal counts as one is only tested.
+
+### Poses
+
+- **A pose that's judged is flagged exactly when** the library's smallest value for it, divided by
+  the reach, is below the threshold.
+- **A pose is "outside limits" exactly when** one of its angles is outside its joint's limits. The
+  library is never asked about such a pose.
+- **Any other pose is tried at its own angles.** If that crashes, it gets one more try, with a
+  millionth of a degree added to each. It only goes unjudged if its last try fails, if the second
+  try is within 0.000001 of the threshold, or if a rebuild fails.
+- **A second try never gives a verdict within 0.000001 of the threshold.** That the added millionth
+  of a degree changes the value by less than that is only tested, and needs a reach that's about
+  right.
+- **Each try asks the library once,** unless a joint is at a half turn, which may count as a crash
+  without asking. Spotting a half turn, that it would really crash the library, and waiting for that
+  joint's first crash are only tested.
+- **After a crash, nothing more is judged until the model answers again.** That it has then been
+  rebuilt from the file is only tested.
+
+### Moves
+
+- **With `--step`, there's a move from one state to the next exactly if** both are inside their
+  limits, and no heading or unreadable line comes between them. Without it, there's none.
+- **A move is cut into the fewest parts** in which no joint turns more than the step and a billionth
+  of a degree. Even with rounding, none turns more than the step and a ten-millionth from one pose
+  to the next.
+- **A move goes unjudged exactly if** it needs a cut and its time goes back, or it needs more than
+  100,000 parts. Otherwise each cut is treated like a state, once, in order and before the later
+  state. A cut's time is only tested.
+- **Without `--wrap`, no cut is outside the limits.** With it, one can be, but only if the short way
+  starts or ends outside them.
+- **`--wrap` only changes a joint's turn if it's more than 180 degrees** and a billionth. It then
+  takes away whole turns, until at most 180 is left, but for rounding. States are judged as written.
+- **The short way starts at the earlier angle, or a whole turn from it.** Choosing the start that
+  fits the limits is only tested.
+
+### The report
+
+- **Each stretch is printed once,** at the next clear pose or when the stream ends or breaks off, so
+  a crash never splits or repeats it. It gives its first, its last and its lowest flagged pose.
+  Which of several equally low poses is named, and the count of poses not judged inside it, are only
+  tested.
+- **Each pose or move that isn't judged is printed once,** on a line that says so and gives its line
+  numbers. The rest of that line is only tested, such as which joints are outside their limits.
+- **Nothing else goes to standard output** during a review.
+- **Each pose is counted once,** however often it crashes the library, and a move that isn't judged
+  counts as one pose. The totals that are printed on standard error are only tested.
 
 ## What's checked as it runs
 
