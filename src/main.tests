@@ -475,6 +475,21 @@ test "a cut that the short way takes past a limit is reported, and never judged"
   })
 }
 
+test "a short way past a limit is reported as one move, even if it needs no cut" with scenarios {
+  input = "0,0,-60,160,-40,60,0\n1,0,-60,-160,-40,60,0\n"
+  with_tool(() => {
+    expect run_command("testdata/ur5.geom --step {each(40, 7)} --wrap", input: input)
+      == CommandResult {
+        exit_code: 1,
+        stdout: "move not judged: from 0 s (line 1) to 1 s (line 2), "
+          + "joint 3's short way passes its limit\n",
+        stderr: "poses: 3, not judged: 1, flagged stretches: 0\n",
+      }
+
+    expect Manipulability.singular_values.calls.map(call => call.args.angles[2]) == [160.0, -160.0]
+  })
+}
+
 test "a logger that wraps at 360 doesn't put a joint past a limit of 360" with scenarios {
   input = "0,355,-60,90,-30,90,0\n1,5,-60,90,-30,90,0\n2,355,-60,90,-30,90,0\n"
   with_tool(() => {

@@ -81,6 +81,45 @@ printf '%s,0,-60,90,-30,90,%s\n' 0 175 1 -175 2 175 3 180 4 -180 > states.csv
 review 0 'poses: 27, not judged: 0, flagged stretches: 0' "$ur5" --step 1 --wrap < /dev/null
 test "$(grep -c 'manip: overflow' err)" = 1
 
+# A short way that passes a limit gets one line, and the next move is judged as usual.
+printf '%s,0,20,10,0,%s,0\n' 0 100 1 -100 2 -97 > states.csv
+review 1 'poses: 6, not judged: 1, flagged stretches: 0' "$irb120" --step 1 --wrap <<'END'
+move not judged: from 0 s (line 1) to 1 s (line 2), joint 5's short way passes its limit
+END
+
+# The first such joint is named, and a time that goes back is still the reason that's given.
+sed 's/-360  360/-180  180/' "$ur5" > narrow.geom
+cat > states.csv <<'END'
+0,0,-60,90,-30,1,179.8
+1,0,-60,90,-30,0.5,-179.8
+0.5,0,-60,90,-30,0.75,170
+time,1,2,3,4,5,6
+0,0,-60,90,175,90,175
+1,0,-60,90,-175,90,-175
+END
+review 1 'poses: 8, not judged: 3, flagged stretches: 1' narrow.geom --step 1 --wrap <<'END'
+move not judged: from 0 s (line 1) to 1 s (line 2), joint 6's short way passes its limit
+move not judged: from 1 s (line 2) to 0.5 s (line 3), the time goes back
+near singular: from 0 s (line 1) to 0.5 s (line 3), worst 0.005638 at 1 s (line 2), with 2 poses not judged
+move not judged: from 0 s (line 5) to 1 s (line 6), joint 4's short way passes its limit
+END
+
+# A short way may end just at a limit, or fit a whole turn away.
+sed '$s/-360  360/-180  190.3/' "$ur5" > uneven.geom
+cat > states.csv <<'END'
+0,0,-60,90,-30,90,175.1
+1,0,-60,90,-30,90,-169.7
+time,1,2,3,4,5,6
+2,0,-60,90,-30,90,175.1
+3,0,-60,90,-30,90,-169.6
+time,1,2,3,4,5,6
+4,355,-60,90,-30,90,0
+5,5,-60,90,-30,90,0
+END
+review 1 'poses: 18, not judged: 1, flagged stretches: 0' uneven.geom --step 2 --wrap <<'END'
+move not judged: from 2 s (line 4) to 3 s (line 5), joint 6's short way passes its limit
+END
+
 # A rebuild that fails in the middle of a move stops the run, and the open stretch is reported.
 cp "$ur5" arm.geom
 : > out
