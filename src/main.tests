@@ -557,3 +557,24 @@ test "with --wrap, a run that passes has no wider gap than the step, but for who
     }
   })
 }
+
+// The elbow can't pass 170, so it can't take the short way between angles that are over 180 apart.
+type ElbowTens = Int where -17 <= it <= 17
+
+test "with --wrap, just the moves that the arm can't make are reported, whatever the step" (
+  elbows: [ElbowTens; 4],
+) with scenarios {
+  var input = "", report = ""
+  for i, elbow in elbows {
+    input.add(state("{i}", 90, elbow: 10 * elbow))
+    if i > 0 and (elbow - elbows[i - 1]).abs() > 18 {
+      report.add("move not judged: from {i - 1} s (line {i}) to {i} s (line {i + 1}), ")
+      report.add("joint 3's short way passes its limit\n")
+    }
+  }
+
+  with_tool(() => {
+    result = run_command("testdata/ur5.geom -t 0 --step {each(15, 180)} --wrap", input: input)
+    expect result.stdout == report and result.exit_code == if report == "" { 0 } else { 1 }
+  })
+}

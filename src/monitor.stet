@@ -68,6 +68,11 @@ pub fn follow(
   claim never uses Arm.assess except [Monitor.judge]
   claim never uses Monitor.read_line except [Monitor.read_lines]
 
+  // Only a recorded state is ever reported as outside limits, and never a pose between two.
+  claim before Monitor.record(_, place, verdict) {
+    if verdict is :unjudged(:outside_limits(_)) { place.earlier_line is none }
+  }
+
   // The lines are all read by one loop.
   claim never uses io.Reader.read_line except [Monitor.read_lines]
   claim Monitor.read_lines.calls.size == 1
@@ -272,9 +277,10 @@ fn Monitor.move_to(
       }
   }
 
-  // Only a short way can lead outside the limits.
-  claim before Monitor.judge(_, _, angles, _, _) {
-    stepping.wraps or is_within_limits(old arm.geometry, angles)
+  // No pose on it is outside the limits, and it never passes if the arm can't make it.
+  claim before Monitor.judge(_, _, angles, _, _) { is_within_limits(old arm.geometry, angles) }
+  claim if succeeds and is_all_clear() {
+    every Monitor.judge_move(_, move, _, _, _) returned _ { move.is_possible(old arm.geometry) }
   }
 
   claim never uses Monitor.record except [Monitor.judge_move]

@@ -106,6 +106,21 @@ fn short_turn(difference: F64) -> F64 {
   if is_short(rest) { rest } else if rest > 0.0 { rest - 360.0 } else { rest + 360.0 }
 }
 
+// Whether a joint's angle is inside its limits, or at most a billionth of a degree past them.
+spec fn is_reachable(joint: Joint, angle: F64) -> Bool {
+  joint.low <= angle <= joint.high
+    or joint.low.is_near(angle, 0.000000001)
+    or joint.high.is_near(angle, 0.000000001)
+}
+
+// Whether the arm can make the move without any joint passing a limit.
+pub spec fn Move.is_possible(self, geometry: Geometry) -> Bool {
+  every i in 0..6 {
+    is_reachable(geometry.joints[i], @from.angles[i])
+      and is_reachable(geometry.joints[i], @to.angles[i])
+  }
+}
+
 // Whether, in each of so many parts, no joint turns more than the step and a billionth of a degree.
 spec fn Move.fits(self, parts: Int, step: Step) -> Bool {
   every i in 0..6 {

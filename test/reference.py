@@ -11,6 +11,7 @@ import subprocess
 from fractions import Fraction
 
 THRESHOLD = 0.03
+BILLIONTH = Fraction(1, 10**9)
 BLANKS, HEADING, UNREADABLE = ("", "# a note"), "time,j1,j2,j3,j4,j5,j6", "?"
 
 
@@ -115,13 +116,14 @@ def breaches(joints, angles):
 
 
 def short_way(joint, a, b):
-    """A joint's first angle and its turn. It starts as near to a as its limits leave room for."""
-    *_, low, high = joint
+    """A joint's first angle and its turn. It starts as near to a as its limits leave room for, and
+    the angle is None if they leave none."""
+    low, high = joint[4] - BILLIONTH, joint[5] + BILLIONTH
     turn = b - a
-    while abs(turn) > 180 + Fraction(1, 10**9):
+    while abs(turn) > 180 + BILLIONTH:
         turn += -360 if turn > 0 else 360
     starts = [a + 360 * whole for whole in sorted(range(-3, 4), key=abs)]
-    return next((s for s in starts if low <= s <= high and low <= s + turn <= high), a), turn
+    return next((s for s in starts if low <= s <= high and low <= s + turn <= high), None), turn
 
 
 def poses_on_move(joints, start, end, step, wrap):
@@ -130,9 +132,13 @@ def poses_on_move(joints, start, end, step, wrap):
     turns = [Fraction(b) - Fraction(a) for a, b in zip(angles_a, angles_b)]
     if wrap:
         angles_a, turns = zip(*map(short_way, joints, map(Fraction, angles_a), map(Fraction, angles_b)))
-    parts = math.ceil(max(map(abs, turns)) / (Fraction(step) + Fraction(1, 10**9)))
+    parts = math.ceil(max(map(abs, turns)) / (Fraction(step) + BILLIONTH))
+    why = None
     if parts >= 2 and (time_b < time_a or parts > 100_000):
         why = "the time goes back" if time_b < time_a else "it's too long"
+    elif None in angles_a:
+        why = f"joint {angles_a.index(None) + 1}'s short way passes its limit"
+    if why:
         yield f"move not judged: from {time_a} s (line {line_a}) to {time_b} s (line {line_b}), {why}"
         return
     for done in range(1, parts):
@@ -140,9 +146,7 @@ def poses_on_move(joints, start, end, step, wrap):
         time = Fraction(time_a) + share * Fraction(time_b - time_a)
         seconds = math.floor(time * 1000 + Fraction(1, 2)) / 1000
         angles = [float(Fraction(a) + share * turn) for a, turn in zip(angles_a, turns)]
-        name = f"{seconds:.3f} s (between lines {line_a} and {line_b})"
-        outside = breaches(joints, angles)
-        yield f"outside limits: {name}, {', '.join(outside)}" if outside else (name, angles)
+        yield f"{seconds:.3f} s (between lines {line_a} and {line_b})", angles
 
 
 def all_poses(joints, stream, step, wrap):
@@ -209,13 +213,6 @@ def random_recordings(rng, joints):
     return stream
 
 
-def with_cuts_rounded(line):
-    """A state's angle is printed as it was read, but a cut's has the rounding of its arithmetic."""
-    if "between lines" not in line:
-        return line
-    return re.sub(r"(?<=is at )\S+", lambda angle: f"{float(angle[0]):.8f}", line)
-
-
 def compare(seed, random_stream, step=None, wrap=False):
     rng = random.Random(seed)
     reach, joints = random_arm(rng, least_limit=120 if wrap else 280)
@@ -238,8 +235,7 @@ def compare(seed, random_stream, step=None, wrap=False):
     totals = f"poses: {len(poses)}, not judged: {len(lines) - stretches}, flagged stretches: {stretches}"
     worst_value = re.compile(r"(?<=worst )\S+")
     assert (run.returncode, run.stderr.splitlines()[-1]) == (1, totals), (seed, run.stderr)
-    report = worst_value.sub("X", run.stdout).splitlines()
-    assert list(map(with_cuts_rounded, report)) == list(map(with_cuts_rounded, lines)), seed
+    assert worst_value.sub("X", run.stdout).splitlines() == lines, seed
     for printed, expected in zip(worst_value.findall(run.stdout), worst_values):
         assert abs(float(printed) - expected) < 1e-6, (seed, printed, expected)
     return lines
@@ -260,10 +256,7 @@ expect_variety(
     "between lines", "the time goes back", "outside limits", "unreadable", "the library crashed",
 )
 
-# Some of these arms' limits are too narrow for the short way, so cuts are outside them too.
+# Some of these arms' limits are too narrow for the short way.
 wrapped = [compare(seed, random_recordings, step=20 + 2.5 * seed, wrap=True) for seed in range(12)]
-expect_variety(wrapped, "the time goes back", "unreadable", "the library crashed")
-expect_variety(
-    [[line for line in lines if "between lines" in line] for lines in wrapped],
-    "near singular", "outside limits",
-)
+expect_variety(wrapped, "the time goes back", "passes its limit", "unreadable", "the library crashed")
+expect_variety([[line for line in lines if "between lines" in line] for lines in wrapped], "near singular")
