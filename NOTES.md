@@ -1,10 +1,7 @@
 # Notes
 
 ## Open questions
-- **With `--wrap`, what if the short way goes past a joint's limit?** Rule 3 is kept, so each cut
-  that's past it is reported as outside limits, and isn't judged. That's so for 165 to -165 with
-  limits of ±170, and for 175 to -175 with limits of ±180. But if the same motion fits inside the
-  limits a whole turn away, it's judged there: with limits of ±360, 355 to 5 is taken as -5 to 5.
+None.
 
 ## Rules that must always hold
 1. A pose is flagged exactly when its smallest singular value, divided by the reach, is below the
@@ -12,8 +9,9 @@
    millionth of a degree above its own.
 2. Every flagged stretch is reported once, with its true start, end and worst value, even when it
    spans a crash.
-3. A joint state or a cut that's outside its limits is reported as such, and is never judged, by its
-   own angles or by moved ones. Neither is any pose on a move to or from such a state.
+3. A joint state that's outside its limits is reported as such, and is never judged, by its own
+   angles or by moved ones. Neither is any pose on a move to or from such a state. Only a recorded
+   state is ever reported as outside limits, and no cut is ever outside them.
 4. No pose is judged by singular values that are negative or aren't sorted largest first.
 5. After a crash, the stream goes on with a model of the same arm, rebuilt from its file.
 6. A pose that wasn't judged never passes for a safe one.
@@ -29,6 +27,7 @@
 11. `--wrap` changes no answer if no angle differs by more than 180 from one state to the next.
 12. Each state is flagged, clear or not judged alike with and without `--wrap`. That too is of a run
     that isn't stopped early.
+13. A run never exits with 0 if some move's short way can't be taken.
 
 ## Moves
 - Without `--step`, only the states are judged. The step is a number of 0.01 or more.
@@ -49,7 +48,7 @@
   rounded away from zero, and one that rounds to zero has no minus sign.
 - A move of two or more parts is reported instead of being judged if its time goes back, or else if
   it has more than 100,000 parts. It counts as one pose that wasn't judged, and the later state is
-  then judged as usual. Equal times are fine, and a move that needs no cut is never reported.
+  then judged as usual. Equal times are fine, and so is any time if the move needs no cut.
 - A signal or a failed rebuild stops the run even in the middle of a move. The rest of the move and
   its later state are then neither judged nor counted.
 
@@ -62,8 +61,14 @@
   So 45 to -135 passes through 0, and 0 to 540 through 90.
 - These turns decide how many parts a move has, and so whether it's reported instead of being judged.
   States are still read, judged and named as written.
-- A cut's angle runs on from the earlier state's, so one that's past a limit may be reported at 185,
-  where the logger would write -175.
+- A joint's short way starts at its earlier angle, or a whole turn away if it only fits the limits
+  there. With limits of ±360, 355 to 5 is taken as -5 to 5.
+- If it fits in neither place, the move is reported instead of being judged, even if it needs no cut.
+  That's so for 175 to -175 with limits of ±180. The first such joint is named, but a time that goes
+  back or too many parts is the reason that's given, if the move has one of those too. It counts as
+  one pose that wasn't judged, and the later state is then judged as usual.
+- A short way still fits if either of its ends is up to a billionth of a degree past a limit. It's
+  then cut as if that end were at the limit.
 
 ## Other rules
 - The Jacobian's three rotation rows are multiplied by the reach, so that every singular value is a

@@ -38,8 +38,8 @@ stays as written. Here a shoulder turns three degrees, and is logged as going fr
     poses: 4, not judged: 0, flagged stretches: 0
 
 Without `--wrap`, that's a sweep of 357 degrees, with two stretches that never happened. If the short
-way can't be taken inside a joint's limits, as from 165 to -165 with limits of ±170, the cuts that
-are past them are reported as outside limits. So give a joint that turns without end wide limits.
+way can't be taken inside a joint's limits, as from 165 to -165 with limits of ±170, the move is
+reported as not judged. So give a joint that turns without end wide limits.
 
 | Exit code | Meaning |
 |-|-|
@@ -83,6 +83,9 @@ Even with `--step`:
   taken to pass through 0, unless you add `--wrap`.
 - **`--wrap` is only for such loggers,** since a turn of more than 180 degrees between two states
   looks just like a wrap. The monitor then judges the short way, and misses the real one.
+- **With `--wrap`, a joint that winds past its limit over several states can be missed,** since each
+  move is fitted to the limits alone. With limits of ±190, the angles 170, -175, -160 pass, though
+  their short ways add up to 200.
 - **A repeated heading hides the move across it,** since a heading begins a new recording.
 
 ## What's proved
@@ -139,14 +142,14 @@ state or a cut. These gaps apply to all of the rules:
   of a degree. Even with rounding, none turns more than the step and a ten-millionth from one pose
   to the next.
 - **A move goes unjudged exactly if** it needs a cut and its time goes back, or it needs more than
-  100,000 parts. Otherwise each cut is treated like a state, once, in order and before the later
-  state. A cut's time is only tested.
-- **Without `--wrap`, no cut is outside the limits.** With it, one can be, but only if the short way
-  starts or ends outside them.
+  100,000 parts, or the short way that was chosen starts or ends over a billionth of a degree past a
+  limit. Otherwise each cut is treated like a state, once, in order and before the later state. A
+  cut's time is only tested.
+- **No cut is outside the limits,** so only a recorded state is ever reported as outside them.
 - **`--wrap` only changes a joint's turn if it's more than 180 degrees** and a billionth. It then
   takes away whole turns, until at most 180 is left, but for rounding. States are judged as written.
 - **The short way starts at the earlier angle, or a whole turn from it.** Choosing the start that
-  fits the limits is only tested.
+  fits the limits, if one does, is only tested.
 
 ### The report
 

@@ -456,25 +456,6 @@ test "a difference of just 180 stays as written" with scenarios {
   })
 }
 
-test "a cut that the short way takes past a limit is reported, and never judged" with scenarios {
-  input = state("0", 90, elbow: 160) + state("1", 90, elbow: -160)
-  with_tool(() => {
-    expect run_command("testdata/ur5.geom --step 10 --wrap", input: input) == CommandResult {
-      exit_code: 1,
-      stdout: """
-        outside limits: 0.500 s (between lines 1 and 2), joint 3 is at 180 (limits -170 to 170)
-        outside limits: 0.750 s (between lines 1 and 2), joint 3 is at 190 (limits -170 to 170)
-        near singular: from 0.250 s (between lines 1 and 2) to 0.250 s (between lines 1 and 2), worst 0.010034 at 0.250 s (between lines 1 and 2)
-
-        """,
-      stderr: "poses: 5, not judged: 2, flagged stretches: 1\n",
-    }
-
-    expect Manipulability.singular_values.calls.map(call => call.args.angles[2])
-      == [160.0, 170.0, -160.0]
-  })
-}
-
 test "a short way past a limit is reported as one move, even if it needs no cut" with scenarios {
   input = "0,0,-60,160,-40,60,0\n1,0,-60,-160,-40,60,0\n"
   with_tool(() => {

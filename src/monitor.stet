@@ -5,7 +5,7 @@ import tasks
 import ./arm { Arm, RebuildFailed, is_within_limits }
 import ./history { Pose, has_findings, open_run, stretch_count, unjudged_count }
 import ./manipulability { Angles }
-import ./moves { Cut, Move, Step, Stepping, Waypoint }
+import ./moves { Cut, Move, Plan, Step, Stepping, Waypoint }
 import ./report
 import ./states { Place }
 import ./stretches { FlaggedPose, Stretch, Tracker }
@@ -31,7 +31,7 @@ pub spec fn is_review_complete() -> Bool {
 // clear.
 pub spec fn is_all_clear() -> Bool {
   states.parse never failed
-    and Move.count_parts never failed
+    and Move.plan never failed
     and every Arm.assess returned verdict { verdict is :clear }
 }
 
@@ -179,7 +179,7 @@ fn Monitor.read_line(
   claim if succeeds {
     Monitor.record.calls.size
       == Move.cut.calls.size
-        + (if Move.count_parts failed _ { 1 } else { 0 })
+        + (if Move.plan failed _ { 1 } else { 0 })
         + (if states.parse(line) returns :heading | :blank { 0 } else { 1 })
   }
 
@@ -277,12 +277,6 @@ fn Monitor.move_to(
       }
   }
 
-  // No pose on it is outside the limits, and it never passes if the arm can't make it.
-  claim before Monitor.judge(_, _, angles, _, _) { is_within_limits(old arm.geometry, angles) }
-  claim if succeeds and is_all_clear() {
-    every Monitor.judge_move(_, move, _, _, _) returned _ { move.is_possible(old arm.geometry) }
-  }
-
   claim never uses Monitor.record except [Monitor.judge_move]
   claim identical(@move_start, some(to))
 
@@ -296,13 +290,9 @@ fn Monitor.move_to(
 
 // Judges the poses between two states.
 fn Monitor.judge_move(edit self, move: Move, edit arm: Arm, threshold: Threshold, step: Step) {
-  // If neither end of a move is outside the limits, nor is any pose on it. A short way may end
-  // outside them, and then the arm refuses those cuts as it would states.
-  spec ends_are_inside = is_within_limits(old arm.geometry, move.from.angles)
-    and is_within_limits(old arm.geometry, move.to.angles)
-  claim before Monitor.judge(_, _, angles, _, _) {
-    if ends_are_inside { is_within_limits(old arm.geometry, angles) }
-  }
+  // No pose on a move is outside the limits, and it never passes if the arm can't make it.
+  claim before Monitor.judge(_, _, angles, _, _) { is_within_limits(old arm.geometry, angles) }
+  claim if succeeds and is_all_clear() { move.is_possible(old arm.geometry) }
 
   // Every cut is judged, once and in order, and nothing else is.
   claim before Monitor.judge(_, place, angles, _, _) {
@@ -312,15 +302,14 @@ fn Monitor.judge_move(edit self, move: Move, edit arm: Arm, threshold: Threshold
   }
 
   claim before Move.cut(whole, done, parts) {
-    identical(whole, move)
-      and done == Move.cut.calls.size + 1
-      and move.count_parts(step) returns counted
-      and parts == counted
+    done == Move.cut.calls.size + 1
+      and move.plan(step, old arm.geometry) returns plan
+      and identical(plan, Plan { move: whole, parts })
   }
 
   claim if succeeds {
-    if move.count_parts(step) returns parts {
-      Monitor.judge.calls.size == parts - 1 and Monitor.record.calls.size == parts - 1
+    if move.plan(step, old arm.geometry) returns plan {
+      Monitor.judge.calls.size == plan.parts - 1 and Monitor.record.calls.size == plan.parts - 1
     } else {
       Monitor.judge never called and Monitor.record.calls.size == 1
     }
@@ -328,8 +317,8 @@ fn Monitor.judge_move(edit self, move: Move, edit arm: Arm, threshold: Threshold
 
   // A move that can't be judged is recorded as such, and for the reason that was found.
   claim before Monitor.record(_, place, verdict) {
-    Move.count_parts returned _
-      or any Move.count_parts failed obstacle {
+    Move.plan returned _
+      or any Move.plan failed obstacle {
         place == move.to.place
           and identical(verdict, :unjudged(:bad_move(move.from.place, obstacle)))
       }
@@ -344,7 +333,7 @@ fn Monitor.judge_move(edit self, move: Move, edit arm: Arm, threshold: Threshold
 
   // Each cut counts as one pose, and so does a move that isn't judged.
   claim if succeeds {
-    Monitor.record.calls.size == Move.cut.calls.size + if Move.count_parts failed _ { 1 } else { 0 }
+    Monitor.record.calls.size == Move.cut.calls.size + if Move.plan failed _ { 1 } else { 0 }
   }
 
   claim @totals.poses == old @totals.poses + Monitor.record.calls.size
@@ -355,17 +344,17 @@ fn Monitor.judge_move(edit self, move: Move, edit arm: Arm, threshold: Threshold
   claim if succeeds { Arm.assess never failed }
   claim identical(@move_start, old @move_start) and identical(arm.geometry, old arm.geometry)
 
-  parts = move.count_parts(step) catch obstacle {
+  plan = move.plan(step, arm.geometry) catch obstacle {
     return @record(move.to.place, :unjudged(:bad_move(move.from.place, obstacle)))
   }
 
-  for done in 1..parts {
+  for done in 1..plan.parts {
     invariant Move.cut.calls.size == done - 1 and Monitor.judge.calls.size == done - 1
     invariant Monitor.record.calls.size == done - 1 and is_interrupted.calls.size == done - 1
 
     if is_interrupted() { fail Interrupted {} }
 
-    cut = move.cut(done, parts)
+    cut = plan.move.cut(done, plan.parts)
     @judge(cut.place, cut.angles, edit arm, threshold)
   }
 }

@@ -16,16 +16,26 @@ const max_parts = 100_000
 
 pub type Parts = Int where 1 <= it <= max_parts
 
-// Why a move can't be judged.
-pub table Obstacle | message: Str {
-  time_goes_back   | "the time goes back"
-  too_long         | "it's too long"
+// Why a move can't be judged. Joints are numbered from 1.
+pub type Obstacle = time_goes_back | too_long | passes_limit(joint: Int)
+
+pub Obstacle is Shown {
+  fn text(self) -> Text {
+    match self {
+      :time_goes_back => "the time goes back"
+      :too_long => "it's too long"
+      :passes_limit(joint) => "joint {joint}'s short way passes its limit"
+    }
+  }
 }
 
 // A state that a move starts or ends at.
 pub data Waypoint { place: Place, seconds: F64, angles: Angles }
 
 pub data Move { from: Waypoint, to: Waypoint }
+
+// A move that can be judged, and how many parts to cut it into.
+pub data Plan { move: Move, parts: Parts }
 
 // A pose between two states.
 pub data Cut { place: Place, angles: Angles }
@@ -84,7 +94,15 @@ fn short_ends(joint: Joint, from: F64, to: F64) -> (F64, F64) {
 }
 
 fn has_room(joint: Joint, start: F64, turn: F64) -> Bool {
-  joint.low <= start <= joint.high and joint.low <= start + turn <= joint.high
+  held_to_limits(joint, start) is not none and held_to_limits(joint, start + turn) is not none
+}
+
+// An angle that rounding has put just past a limit is at that limit. One that's further gives none.
+fn held_to_limits(joint: Joint, angle: F64) -> F64? {
+  claim (result is not none) == is_reachable(joint, angle)
+
+  held = angle.clamp(joint.low, joint.high)
+  if held == angle or held.is_near(angle, rounding_allowance) { held } else { none }
 }
 
 fn is_short(turn: F64) -> Bool { turn.abs() <= 180.0 + rounding_allowance }
@@ -113,11 +131,62 @@ spec fn is_reachable(joint: Joint, angle: F64) -> Bool {
     or joint.high.is_near(angle, 0.000000001)
 }
 
+// Whether this joint stays inside its limits all through the move.
+spec fn Move.has_room_for(self, joint: Int, geometry: Geometry) -> Bool {
+  0 <= joint < 6
+    and is_reachable(geometry.joints[joint], @from.angles[joint])
+    and is_reachable(geometry.joints[joint], @to.angles[joint])
+}
+
 // Whether the arm can make the move without any joint passing a limit.
 pub spec fn Move.is_possible(self, geometry: Geometry) -> Bool {
-  every i in 0..6 {
-    is_reachable(geometry.joints[i], @from.angles[i])
-      and is_reachable(geometry.joints[i], @to.angles[i])
+  every i in 0..6 { @has_room_for(i, geometry) }
+}
+
+// Fails if the move can't be judged.
+pub fn Move.plan(self, step: Step, geometry: Geometry) -> Plan {
+  // A move whose parts can't be counted fails for that reason. Any other only fails if it isn't
+  // possible, and then the first joint that passes a limit is named.
+  claim if @count_parts(step) returns parts {
+    if @is_possible(geometry) {
+      succeeds and result.parts == parts
+    } else {
+      any i in 0..6 {
+        fails Obstacle.passes_limit(joint)
+          and joint == i + 1
+          and not @has_room_for(i, geometry)
+          and every j in 0..i { @has_room_for(j, geometry) }
+      }
+    }
+  } else {
+    fails
+      and (fails Obstacle.time_goes_back) == (@count_parts(step) fails Obstacle.time_goes_back)
+      and (fails Obstacle.too_long) == (@count_parts(step) fails Obstacle.too_long)
+  }
+
+  // Its ends are inside the limits. Only one that was outside is changed, by a billionth at most.
+  claim if succeeds {
+    is_held(result.move.from, @from, geometry) and is_held(result.move.to, @to, geometry)
+  }
+
+  parts = @count_parts(step)
+  var move = copy self
+  for i, joint in geometry.joints {
+    move.from.angles[i] =
+      held_to_limits(joint, @from.angles[i]) else fail Obstacle.passes_limit(i + 1)
+    move.to.angles[i] = held_to_limits(joint, @to.angles[i]) else fail Obstacle.passes_limit(i + 1)
+  }
+
+  Plan { move, parts }
+}
+
+spec fn is_held(held: Waypoint, end: Waypoint, geometry: Geometry) -> Bool {
+  identical(held, Waypoint { ..end, angles: held.angles }) and every i in 0..6 {
+    joint = geometry.joints[i]
+    (angle, was) = (held.angles[i], end.angles[i])
+    joint.low <= angle <= joint.high
+      and (angle == was
+        or (not (joint.low <= was <= joint.high) and angle.is_near(was, 0.000000001)))
   }
 }
 
@@ -129,7 +198,7 @@ spec fn Move.fits(self, parts: Int, step: Step) -> Bool {
 }
 
 // The fewest equal parts in which no joint turns more than the step.
-pub fn Move.count_parts(self, step: Step) -> Parts {
+fn Move.count_parts(self, step: Step) -> Parts {
   spec goes_back = @to.seconds < @from.seconds
   claim if succeeds {
     @fits(result, step) and (result == 1 or not @fits(result - 1, step))
@@ -230,8 +299,18 @@ fn time_text(seconds: F64) -> Text {
 
 // From one pose of a move to the next, both states included, no joint turns more than the step, but
 // for rounding. Rounding grows with the angles, so this is for those up to a million degrees.
-pub proof fn leaves_no_gap(move: Move, step: Step, parts: Parts, done: Int, joint: Int) {
-  require move.count_parts(step) returns counted and counted == parts
+pub proof fn leaves_no_gap(
+  whole: Move,
+  step: Step,
+  geometry: Geometry,
+  plan: Plan,
+  done: Int,
+  joint: Int,
+) {
+  spec move = plan.move
+  spec parts = plan.parts
+
+  require whole.plan(step, geometry) returns made and identical(made, plan)
   require 0 <= done < parts, 0 <= joint < 6
   require move.from.angles[joint].abs() <= 1e6, move.to.angles[joint].abs() <= 1e6
 
@@ -241,6 +320,11 @@ pub proof fn leaves_no_gap(move: Move, step: Step, parts: Parts, done: Int, join
 
   from = move.from.angles[joint]
   to = move.to.angles[joint]
+  prove whole.fits(parts, step)
+  if step <= 1e7 {
+    stride_fits(whole.from.angles[joint], whole.to.angles[joint], from, to, parts, step)
+  }
+
   ends_are_steady(from, to, parts)
   steady_values_are_near(here[joint], next[joint], from, to, done, parts, step)
 }

@@ -176,3 +176,39 @@ test "the short way only leaves the limits if it would on every turn" (angles: [
     }
   }
 }
+
+fn plan_short_way(move: Move, geometry: Geometry, step: Step = 1.0) -> Plan {
+  move.short_way(geometry).plan(step, geometry)
+}
+
+test "a short way may end a billionth of a degree past a limit, and is then held to it" {
+  sign = each(1.0, -1.0)
+  geometry = limited_to(-180.0, 180.0)
+  expect plan_short_way(turn(sign * 175.0, sign * each(-180.0, -179.9999999991)), geometry)
+    == Plan { move: turn(sign * 175.0, sign * 180.0), parts: 5 }
+  expect plan_short_way(turn(sign * 175.0, sign * -179.9999999989), geometry) fails :passes_limit(1)
+}
+
+test "a short way a whole turn away may start a billionth of a degree past a limit" {
+  geometry = limited_to(-180.0, 180.0)
+  expect plan_short_way(turn(179.9999999991, -175.0), geometry).move.from.angles == [-180.0; 6]
+  expect plan_short_way(turn(179.9999999989, -175.0), geometry) fails :passes_limit(1)
+}
+
+test "the first joint that passes a limit is named" {
+  joint = each(0..6)
+  var to: Angles = [-165.0; 6]
+  for i in 0..joint { to[i] = 160.0 }
+  expect plan_short_way(
+    move_between([165.0; 6], to),
+    limited_to(-170.0, 170.0),
+  ) fails :passes_limit(named) and named == joint + 1
+}
+
+test "a move that passes a limit keeps any other reason for not being judged" {
+  geometry = limited_to(-170.0, 170.0)
+  backward = turn(165.0, -165.0, start: 2.0, end: 1.0)
+  expect plan_short_way(backward, geometry) fails :time_goes_back
+  expect plan_short_way(backward, geometry, step: 30.0) fails :passes_limit(1)
+  expect turn(0.0, 1001.0).plan(0.01, geometry) fails :too_long
+}

@@ -39,7 +39,7 @@ pub fn unjudged_line(place: Place, reason: Reason) -> Text {
     :library_crashed => "not judged: {place_text(place)}, the library crashed"
     :invalid_values => "not judged: {place_text(place)}, the library's values aren't valid"
     :bad_move(from, obstacle) =>
-      "move not judged: from {place_text(from)} to {place_text(place)}, {obstacle.message}"
+      "move not judged: from {place_text(from)} to {place_text(place)}, {obstacle}"
   }
 }
 

@@ -53,4 +53,6 @@ test "a move that isn't judged is named by both of its states" {
     == "move not judged: from 0.50 s (line 3) to 0.25 s (line 4), the time goes back"
   expect unjudged_line(place, :bad_move(from, :too_long))
     == "move not judged: from 0.50 s (line 3) to 0.25 s (line 4), it's too long"
+  expect unjudged_line(place, :bad_move(from, :passes_limit(3)))
+    == "move not judged: from 0.50 s (line 3) to 0.25 s (line 4), joint 3's short way passes its limit"
 }

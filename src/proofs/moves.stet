@@ -7,10 +7,16 @@ proof fn ends_are_steady(from: F64, to: F64, parts: Parts) {
   claim is_steady(from, from, to, 0, parts) and is_steady(to, from, to, parts, parts)
 }
 
-proof fn stride_fits(from: F64, to: F64, parts: Parts, step: Step) {
+// The parts are counted from `start` to `end`, before those are held to the limits.
+proof fn stride_fits(start: F64, end: F64, from: F64, to: F64, parts: Parts, step: Step) {
   require from.abs() <= 1e6, to.abs() <= 1e6, step <= 1e7
-  require (to - from).abs() / (step + 0.000000001) <= F64(parts)
+  require from.is_near(start, 0.000000001), to.is_near(end, 0.000000001)
+  require (end - start).abs() / (step + 0.000000001) <= F64(parts)
   claim ((to - from) / F64(parts)).abs() <= step + 2e-8
+
+  prove start.abs() <= 2e6 and end.abs() <= 2e6
+  prove ((end - start) / F64(parts)).abs() <= step + 1.2e-8
+  prove ((to - from) / F64(parts)).is_near((end - start) / F64(parts), 4e-9)
 }
 
 proof fn steady_values_are_near(
@@ -23,11 +29,11 @@ proof fn steady_values_are_near(
   step: Step,
 ) {
   require from.abs() <= 1e6, to.abs() <= 1e6, 0 <= done < parts
-  require (to - from).abs() / (step + 0.000000001) <= F64(parts)
+  require step > 1e7 or ((to - from) / F64(parts)).abs() <= step + 2e-8
   require is_steady(here, from, to, done, parts), is_steady(next, from, to, done + 1, parts)
   claim next.is_near(here, step + 1e-7)
 
   prove (next - here).is_near((to - from) / F64(parts), 5e-8)
 
-  if step <= 1e7 { stride_fits(from, to, parts, step) } else { prove (next - here).abs() <= 3e6 }
+  if step > 1e7 { prove (next - here).abs() <= 3e6 }
 }
