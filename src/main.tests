@@ -146,6 +146,44 @@ test "a state in another notation, or a message about a lost one, doesn't pass" 
   })
 }
 
+test "a state whose time is a spreadsheet's error doesn't pass for a comment" with scenarios {
+  input = """
+    0,0,-60,90,-30,5,0
+    #N/A,0,-60,90,-30,0,0
+    2,0,-60,90,-30,5,0
+    ########, 0, -60, 90, -30, 0, 0
+    #VALUE!,#VALUE!,#VALUE!,#VALUE!,#VALUE!,#VALUE!,#VALUE!
+    5,0,-60,90,-30,-5,0
+    """
+  with_tool(() => {
+    expect run_command("testdata/ur5.geom --step 1", input: input) == CommandResult {
+      exit_code: 1,
+      stdout: """
+        unreadable: line 2, the time isn't a number
+        unreadable: line 4, the time isn't a number
+        unreadable: line 5, the time isn't a number
+
+        """,
+      stderr: "poses: 6, not judged: 3, flagged stretches: 0\n",
+    }
+  })
+}
+
+test "any other comment is skipped, even a state that's commented out" with scenarios {
+  input = """
+    ########
+    # time,j1,j2,j3,j4,j5,j6
+    0,0,-60,90,-30,5,0
+    #1,0,-60,90,-30,0,0
+    #N/A means no sample
+    2,0,-60,90,-30,7,0
+    """
+  with_tool(() => {
+    expect run_command("testdata/ur5.geom --step 1", input: input)
+      == CommandResult { stderr: "poses: 3, not judged: 0, flagged stretches: 0\n" }
+  })
+}
+
 test "a comment that ends with a bare CR doesn't hide the states after it" with scenarios {
   second_recording = ("# second run\n" + state("1", 0) + state("2", 0)).replace("\n", "\r")
   with_tool(() => {
