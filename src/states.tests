@@ -98,6 +98,41 @@ test "a first field that gives a time or reports trouble never makes a heading" 
   expect parse(line) fails :bad_time
 }
 
+table SpreadsheetError | written: Str {
+  not_available        | "#N/A"
+  value                | "#VALUE!"
+  reference            | "#REF!"
+  division             | "#DIV/0!"
+  number               | "#NUM!"
+  unknown_name         | "#NAME?"
+  null                 | "#NULL!"
+  narrow               | "##"
+  wide                 | "###############"
+}
+
+test "a line that begins with # is a comment unless it's a state with an error for its time" (
+  errors: [SpreadsheetError?; 7],
+  angles: [Finite; 7],
+  paddings: [(Padding, Padding); 7],
+) {
+  error = each(SpreadsheetError.all).written
+  var fields: List<Text> = [error]
+  for i in 1..7 {
+    fields.push(if errors[i] is some(other) { "{other.written}" } else { "{angles[i]}" })
+  }
+
+  mark = each("", "\u{feff}")
+  line = mark + padded_line(fields, paddings)
+  expect parse(line) fails :bad_time
+
+  // With a field more or fewer, or with anything else in the first, it's a comment.
+  expect parse("{line},0") is :blank and parse(line.cut_last(',').0) is :blank
+  for first in ["#", "#{angles[0]}", "##{angles[0]}", "# {error}", "{error}0", "{error} note"] {
+    fields[0] = first
+    expect parse(mark + padded_line(fields, paddings)) is :blank
+  }
+}
+
 test "anything else that isn't a state is refused" {
   expect parse("0,1,2,3,4,5") fails :wrong_field_count(6)
   expect parse("0,1,2,3,4,5,6,7") fails :wrong_field_count(8)
