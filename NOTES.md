@@ -91,6 +91,7 @@ None.
 - An unreadable line is reported and counted as a pose that wasn't judged, and the stream goes on.
 - A line ends with LF or CR LF. Lines that end with a bare CR are taken as one unreadable line, even
   if the first is a comment.
+- A spreadsheet's error has to be written in capitals, though spaces around it don't count.
 - A last line with no line end is judged as written.
 - A heading has seven fields. The first is "time" or "timestamp", in either case, and may have a
   unit (s, sec, secs, seconds, ms, us or ns), as in `Time (s)` or `time_ms`. The other six are

@@ -55,7 +55,9 @@ refused. See [testdata/ur5.geom](testdata/ur5.geom).
 
 **A joint state** is a line with a time in seconds and six angles in degrees, with commas between
 them. Blank lines, `#` comments and a heading such as `time,j1,j2,j3,j4,j5,j6` or
-`Time (s), 1, 2, 3, 4, 5, 6` are skipped.
+`Time (s), 1, 2, 3, 4, 5, 6` are skipped. But a line of seven fields is reported as unreadable if its
+time is a spreadsheet's error: `#N/A`, `#VALUE!`, `#REF!`, `#DIV/0!`, `#NUM!`, `#NAME?`, `#NULL!`, or
+two or more `#` and nothing else.
 
 **The library,** in legacy/, runs in a sandboxed process. It crashes when a joint's angle plus its
 offset is a half turn, such as 180 or -180. The monitor then rebuilds the model, and judges the pose
@@ -71,6 +73,8 @@ that fails too, or if the scaled value is within 0.000001 of the threshold. A cr
   refused if some A is longer.
 - **A last line that was cut off isn't noticed** if it still has seven numbers. An angle of 400 that
   was cut to 40 is judged as 40.
+- **Any other line that begins with `#` is a comment,** including a state that's commented out, one
+  with an error that isn't listed above, such as `#NV` or `#SPILL!`, and one without seven fields.
 - **Without `--step`, a singular pose between two states is missed.** A wrist that goes from 5 to -5
   degrees gets no warning.
 
@@ -112,7 +116,8 @@ state or a cut. These gaps apply to all of the rules:
   every well-formed line is accepted, and that no input is dropped between lines, are only tested.
 - **A line is only skipped** if it's blank, is a `#` comment with no CR in it, or looks like a
   heading: "time" and then six fields, which either aren't numbers or are 1 to 6. Telling a heading
-  from a lost sample such as `timeout,,,,,,` is only tested.
+  from a lost sample such as `timeout,,,,,,`, and a comment from a spreadsheet's error, are only
+  tested.
 - **The monitor looks for an interruption before each line and each cut,** and stops if it finds
   one. That a signal counts as one is only tested.
 

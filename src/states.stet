@@ -55,7 +55,7 @@ pub fn parse(line: [u8]) -> Line {
 
   // Each of several joined recordings may begin with a byte-order mark.
   content = (line.strip_prefix("\u{feff}") else line).trim()
-  if content.is_empty() or (content.starts_with("#") and not content.has('\r')) { return :blank }
+  if content.is_empty() or is_comment(content) { return :blank }
 
   fields = content.split(',').list()
   if fields.size != 1 + joint_count { fail Unreadable.wrong_field_count(fields.size) }
@@ -72,6 +72,25 @@ pub fn parse(line: [u8]) -> Line {
   }
 
   :state(JointState { time, seconds, angles })
+}
+
+// A comment is skipped in silence, so a state whose time a spreadsheet has lost mustn't pass for
+// one.
+fn is_comment(content: [u8]) -> Bool {
+  content.starts_with("#")
+    and not content.has('\r')
+    and not (is_spreadsheet_error(content.cut(',').0.trim())
+      and content.split(',').count() == 1 + joint_count)
+}
+
+const spreadsheet_errors: List<Text> = [
+  "#N/A", "#VALUE!", "#REF!", "#DIV/0!", "#NUM!", "#NAME?", "#NULL!",
+]
+
+// A row of # is what a spreadsheet shows for a number that's too wide for its column.
+fn is_spreadsheet_error(field: [u8]) -> Bool {
+  spreadsheet_errors.any(known => known.bytes == field)
+    or (field.size >= 2 and field.all(byte => byte == '#'))
 }
 
 // A heading is skipped in silence, so a state whose time is garbled mustn't pass for one, and nor
