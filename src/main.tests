@@ -252,6 +252,23 @@ test "a report that can't be written stops the run" with scenarios {
   })
 }
 
+test "a signal tells of the open stretch and the totals, though the output is closed"
+    with scenarios {
+  with_tool(() => {
+    process = start_command("testdata/ur5.geom")
+    process.type_text(state("1", 0))
+    expect process.wait_for_exit(1s) is none
+    process.close_output()
+    process.signal(:int)
+    expect process.wait_for_exit(1m) == 130
+    expect process.stderr() == """
+      still open: near singular: from 1 s (line 1) to 1 s (line 1), worst 0.000000 at 1 s (line 1)
+      poses: 1, not judged: 0, flagged stretches: 1
+
+      """
+  })
+}
+
 test "the step is a number of 0.01 or more" with scenarios {
   with_tool(() => {
     for accepted in ["0.01", "1", "1e300"] {

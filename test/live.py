@@ -21,7 +21,7 @@ def singular_at(line):
 
 def start(*operands, stderr=subprocess.PIPE):
     return subprocess.Popen(
-        [os.environ["PROGRAM"], GEOMETRY, *operands], text=True, start_new_session=True,
+        [os.environ["PROGRAM"], GEOMETRY, *operands], text=True, process_group=0,
         stdin=subprocess.PIPE, stdout=subprocess.PIPE, stderr=stderr,
     )
 
@@ -29,6 +29,15 @@ def start(*operands, stderr=subprocess.PIPE):
 def send(pipe, text):
     pipe.write(text)
     pipe.flush()
+
+
+def totals_after_open_stretch(monitor, stretch):
+    """Checks all of standard error, and returns a match whose one group is the number of poses."""
+    log = monitor.stderr.read()
+    totals = r"poses: (\d+), not judged: 1, flagged stretches: 1\n"
+    found = re.fullmatch(f"still open: {re.escape(stretch)}{totals}", log)
+    assert found, log
+    return found
 
 
 def interrupt(monitor, pipe, stop):
@@ -42,7 +51,7 @@ def interrupt(monitor, pipe, stop):
 
     os.killpg(monitor.pid, stop)  # As from a terminal, the whole group gets it.
     assert monitor.stdout.read() == singular_at(3)
-    assert monitor.stderr.read() == "poses: 4, not judged: 1, flagged stretches: 2\n"
+    assert monitor.stderr.read() == f"still open: {singular_at(3)}poses: 4, not judged: 1, flagged stretches: 2\n"
     assert monitor.wait() == -stop
 
 
@@ -56,6 +65,19 @@ os.mkfifo("states")
 monitor = start("states")
 with open("states", "w") as named_pipe:
     interrupt(monitor, named_pipe, signal.SIGINT)
+
+# Ctrl-C ends the `tee` that the report is piped to as well.
+for _ in range(20):
+    monitor = start()
+    tee = subprocess.Popen(
+        ["tee", "report.txt"], stdin=monitor.stdout, stdout=subprocess.PIPE, process_group=monitor.pid,
+    )
+    monitor.stdout.close()
+    send(monitor.stdin, state(1, 0) + "?\n")
+    assert tee.stdout.readline().startswith(b"unreadable: line 2")
+    os.killpg(monitor.pid, signal.SIGINT)
+    assert totals_after_open_stretch(monitor, singular_at(1))[1] == "2"
+    assert monitor.wait() == tee.wait() == -signal.SIGINT
 
 # A stream that's clear so far hasn't passed, and a state that's only partly sent isn't judged.
 monitor = start()
@@ -73,7 +95,7 @@ assert monitor.stdout.readline().startswith("unreadable: line 2")
 time.sleep(0.2)
 os.killpg(monitor.pid, signal.SIGTERM)
 report = monitor.stdout.read()
-totals = re.fullmatch(r"poses: (\d+), not judged: 1, flagged stretches: 1\n", monitor.stderr.read())
+totals = totals_after_open_stretch(monitor, report)
 first, last = "1 s (line 1)", f"{totals[1]} s (line {totals[1]})"
 stretch = f"near singular: from {first} to {last}, worst 0.000000 at {first}, with 1 pose not judged\n"
 assert report == (stretch if int(totals[1]) > 2 else singular_at(1))
@@ -116,7 +138,7 @@ assert monitor.stdout.readline().startswith("unreadable: line 1")
 time.sleep(0.2)
 os.killpg(monitor.pid, signal.SIGTERM)
 report = monitor.stdout.read()
-totals = re.fullmatch(r"poses: (\d+), not judged: 1, flagged stretches: 1\n", monitor.stderr.read())
+totals = totals_after_open_stretch(monitor, report)
 moves, cuts = divmod(int(totals[1]) - 2, 35_800)
 line = 2 + moves
 last = f"(between lines {line} and {line + 1})" if cuts else f"(line {line})"
