@@ -1,5 +1,6 @@
 // These tests run the real main, and the real library, on a simulated machine.
 import sim
+import unix
 import server/scenarios { CommandResult, run_command, start_command }
 
 // A UR5's wrist is singular when its fifth joint is at 0.
@@ -443,6 +444,28 @@ test "no pose on the way to or from a breach is judged" (entries: [Entry; 10]) w
   with_tool(() => {
     _ = run_command("testdata/ur5.geom --step 1.5", input: input)
     expect Manipulability.singular_values.calls.all(call => call.args.angles[2] == 90.0)
+  })
+}
+
+test "a signal loses nothing that the end of the input would have told" (entries: [Entry; 6])
+    with scenarios {
+  input = state("0", 90) + entries.map(entry => entry.line()).join("")
+  is_open = entries.last_where(entry => entry is :pose(_, _)) is some(:pose(_, -1..=1))
+  with_tool(() => {
+    whole = run_command("testdata/ur5.geom", input: input)
+    last = whole.stdout.lines().last() else ""
+    process = start_command("testdata/ur5.geom")
+    process.type_text(input)
+    expect process.wait_for_exit(1s) is none
+
+    is_closed = each(false, true)
+    if is_closed { process.close_output() }
+    signal: unix.SignalKind = each(:int, :term, :hup)
+    process.signal(signal)
+    expect process.wait_for_exit(1m) == signal.exit_code()
+    expect process.stderr()
+      == if is_open { "still open: {last}\n{whole.stderr}" } else { whole.stderr }
+    expect is_closed or process.stdout() == whole.stdout
   })
 }
 

@@ -79,6 +79,38 @@ for _ in range(20):
     assert totals_after_open_stretch(monitor, singular_at(1))[1] == "2"
     assert monitor.wait() == tee.wait() == -signal.SIGINT
 
+# A signal may come together with whatever else ends the stretch or the run: the end of the input,
+# or a line that has the monitor write to a closed pipe. Pausing the monitor makes them coincide.
+for more in ("", None, state(3, 90)):
+    for stop in (signal.SIGINT, signal.SIGTERM, signal.SIGHUP) * 5:
+        monitor = start()
+        send(monitor.stdin, state(1, 0) + "?\n")
+        assert monitor.stdout.readline().startswith("unreadable: line 2")
+        monitor.send_signal(signal.SIGSTOP)
+        os.waitpid(monitor.pid, os.WUNTRACED)
+        monitor.stdout.close()
+        if more is None:
+            monitor.stdin.close()
+        else:
+            send(monitor.stdin, more)
+        monitor.send_signal(stop)
+        monitor.send_signal(signal.SIGCONT)
+        totals_after_open_stretch(monitor, singular_at(1))
+        assert monitor.wait() == -stop
+
+# A reader that has stalled, and then either ends or stays, keeps nothing from standard error.
+Path("garbled.csv").write_text(state(1, 0) + "?\n" * 100_000)
+for ends in (True, False):
+    monitor = start("garbled.csv")
+    assert monitor.stdout.readline().startswith("unreadable: line 2")
+    time.sleep(0.5)  # The pipe fills.
+    os.killpg(monitor.pid, signal.SIGINT)
+    if ends:
+        monitor.stdout.close()
+    *_, stretch, totals = monitor.stderr.readlines()
+    assert stretch == f"still open: {singular_at(1)}" and totals.endswith("flagged stretches: 1\n")
+    assert monitor.wait() == -signal.SIGINT
+
 # A stream that's clear so far hasn't passed, and a state that's only partly sent isn't judged.
 monitor = start()
 send(monitor.stdin, state(1, 90) * 100_000 + state(2, 0).rstrip())  # More than a pipe holds.
