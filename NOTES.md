@@ -28,6 +28,7 @@ None.
 12. Each state is flagged, clear or not judged alike with and without `--wrap`. That too is of a run
     that isn't stopped early.
 13. A run never exits with 0 if some move's short way can't be taken.
+14. A stretch that's open at a signal is told on standard error, even if standard output is closed.
 
 ## Moves
 - Without `--step`, only the states are judged. The step is a number of 0.01 or more.
@@ -104,5 +105,8 @@ None.
 - A stretch that's open when the stream ends, or when the run stops early, is still reported.
 - After SIGINT, SIGTERM or SIGHUP, the monitor takes no more lines, even those that have already
   arrived. It prints its totals and then ends by that signal.
+- After a signal, a stretch counts as still open if the input ended inside it just as the signal
+  came, or if it has ended but its line couldn't be written. The monitor prints no message of its own
+  about what else went wrong, such as a closed output.
 - A recorded file is read as far as it went at the start. To follow one that grows, use a pipe.
 - The geometry has to be in a regular file, since a pipe can't be read again after a crash.

@@ -14,9 +14,15 @@ folder out/ together.
     near singular: from 0.1 s (line 3) to 0.4 s (line 6), worst 0.002257 at 0.3 s (line 5)
     outside limits: 0.6 s (line 8), joint 3 is at 172 (limits -170 to 170)
 
-Without the second file it reads standard input, and prints each stretch as it ends. Ctrl-C reports
-the stretch that's still open. `--threshold 0.05` replaces the default of 0.02. Standard error gets
-the totals, and a trace of each crash.
+Without the second file it reads standard input, and prints each stretch as it ends.
+`--threshold 0.05` replaces the default of 0.02. Standard error gets the totals, and a trace of each
+crash.
+
+**Ctrl-C reports the stretch that's still open.** Standard error also gets it, after `still open: `
+and before the totals, so it's seen even if Ctrl-C has ended a `tee` that the report is piped to. If
+the report's reader has stalled, the monitor waits five seconds for it, and then gives up on the rest
+of the report and writes those two lines. They're lost if standard error is closed or stalled too, as
+with `2>&1 | tee`, or if a second Ctrl-C ends the wait.
 
 **Use `--step 1`,** or only the states are judged, and a singular pose between two of them is missed.
 It cuts the move from each state to the next into equal parts, in which no joint turns more than one
@@ -164,6 +170,9 @@ state or a cut. These gaps apply to all of the rules:
   tested.
 - **Each pose or move that isn't judged is printed once,** on a line that says so and gives its line
   numbers. The rest of that line is only tested, such as which joints are outside their limits.
+- **A run that ends by a signal goes on to tell of its open stretch and its totals,** even if a write
+  to standard output has failed. That those lines reach standard error, and their words, are only
+  tested, as is telling of a stretch that had ended but whose line was lost.
 - **Nothing else goes to standard output** during a review.
 - **Each pose is counted once,** however often it crashes the library, and a move that isn't judged
   counts as one pose. The totals that are printed on standard error are only tested.

@@ -5,11 +5,12 @@ import grants
 import io
 import sockets
 import system
-import tasks
-import ./arm { Arm, RebuildFailed }
+import ./arm { Arm }
 import ./manipulability { Manipulability }
-import ./monitor { Interrupted, Totals }
+import ./monitor { Review, Stop }
 import ./moves { Step, Stepping }
+import ./report
+import ./stretches { Stretch }
 import ./verdicts { Threshold }
 
 // Every pose reaches the library by way of the check of its limits.
@@ -48,20 +49,23 @@ fn give_up(message: Str) -> Outcome {
   :incomplete
 }
 
-fn summarize(totals: Totals) -> Outcome {
+fn summarize(review: Review) -> Outcome {
+  spec counted = review.totals
+
   // Only a whole stream that has poses, all of them judged and none in a stretch, passes.
   claim (result is :all_clear)
-    == (totals.poses > 0 and not totals.was_interrupted and totals.unjudged + totals.stretches == 0)
+    == (counted.poses > 0 and review.stop is none and counted.unjudged + counted.stretches == 0)
 
   // A whole stream that has poses always gets a verdict.
-  claim (result is :incomplete) == (totals.poses == 0 or totals.was_interrupted)
+  claim (result is :incomplete) == (counted.poses == 0 or review.stop is not none)
 
+  totals = review.totals
   if totals.poses == 0 { return give_up("the stream has no joint states") }
 
   Log.line(
     "poses: {totals.poses}, not judged: {totals.unjudged}, flagged stretches: {totals.stretches}"
   )
-  if totals.was_interrupted { return :incomplete }
+  if review.stop is not none { return :incomplete }
   if totals.unjudged == 0 and totals.stretches == 0 { :all_clear } else { :findings }
 }
 
@@ -74,23 +78,28 @@ spec fn is_earned(exit_code: u8) -> Bool {
   }
 }
 
-fn watch(edit arm: Arm, options: Options) -> Outcome {
-  claim is_earned(result.exit_code)
+fn watch(edit arm: Arm, options: Options) -> Review {
+  claim every monitor.follow returned review { identical(review, result) }
 
-  totals = {
-    input = io.reader_or_stdin(options.states?.path())
-    monitor.follow(input, edit arm, options.threshold, options.stepping())
-  } catch e {
-    return give_up(match e {
-      io.Error(problem) => "{problem.unquoted()}"
-      RebuildFailed(_) =>
-        "stopped early: the same model couldn't be rebuilt from {options.geometry.text()}"
-      Interrupted(_) => "stopped early: interrupted"
-      tasks.StopReport(stop) => "stopped early: {stop}"
-    })
+  input = io.reader_or_stdin(options.states?.path()) catch e {
+    return Review { stop: :io_failed(e) }
   }
 
-  summarize(totals)
+  monitor.follow(input, edit arm, options.threshold, options.stepping())
+}
+
+fn Options.explain(self, stop: Stop) -> Text {
+  match stop {
+    :io_failed(problem) => "{problem.unquoted()}"
+    :rebuild_failed => "stopped early: the same model couldn't be rebuilt from {@geometry.text()}"
+    :interrupted => "stopped early: interrupted"
+    :task_stopped(details) => "stopped early: {details}"
+  }
+}
+
+// This doesn't use Log.line, which would cut the line short if its times are long.
+fn tell_still_open(stretch: Stretch) {
+  io.print_error("still open: {report.stretch_line(stretch)}")
 }
 
 fn run(options: Options) -> Outcome {
@@ -100,15 +109,32 @@ fn run(options: Options) -> Outcome {
   claim never uses Stdout except [monitor.follow]
   claim monitor.follow.calls.size <= 1
 
+  // After a signal, standard error gets the open stretch and the totals, whatever else went wrong.
+  claim Signals.exit_with_signal never called or any watch returned review {
+    any summarize(told) returned _ { identical(told, review) }
+      and if review.open_stretch is some(stretch) {
+        any tell_still_open(told) returned _ { identical(told, stretch) }
+      }
+  }
+
   var arm = Arm.load(grants.readable(options.geometry.path())) catch e {
     return give_up("{options.geometry.text()}: {e.message}")
   }
 
-  // A live stream often ends with Ctrl-C, and its last stretch still has to be reported.
-  (outcome, received) =
-    sockets.until_signal([:int, :term, :hup], 5s, () => watch(edit arm, options))
-  if received is some(signal) { Signals.exit_with_signal(signal) }
-  outcome
+  // A live stream often ends with Ctrl-C, and its last stretch still has to be reported. The grace
+  // period outlasts the five seconds that the monitor then waits for a reader that has stalled.
+  (review, received) = sockets.until_signal([:int, :term, :hup], 7s, () => watch(edit arm, options))
+
+  // Ctrl-C also ends the rest of a pipeline, and the monitor may see that first, as a closed output
+  // or the end of its input. So only `received` can tell whether there was a signal.
+  if received is some(signal) {
+    Signals.exit_with_signal(signal)
+    if review.open_stretch is some(stretch) { tell_still_open(stretch) }
+  } else if review.stop is some(stop) {
+    return give_up(options.explain(stop))
+  }
+
+  summarize(review)
 }
 
 fn main() -> u8 {

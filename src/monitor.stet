@@ -11,20 +11,25 @@ import ./states { Place }
 import ./stretches { FlaggedPose, Stretch, Tracker }
 import ./verdicts { Threshold, Verdict }
 
-pub data Totals {
-  poses: Size = 0,
-  unjudged: Size = 0,
-  stretches: Size = 0,
-  was_interrupted: Bool = false,
+pub data Totals { poses: Size = 0, unjudged: Size = 0, stretches: Size = 0 }
+
+// Why a review is incomplete.
+pub type Stop = io_failed(io.Error) | rebuild_failed | interrupted | task_stopped(tasks.StopReport)
+
+// What a review came to, however it ended.
+pub data Review {
+  totals: Totals = Totals {},
+  open_stretch: Stretch? = none,  // The one that was open at the end, or whose line was lost.
+  stop: Stop? = none,
 }
 
-pub data Interrupted {}
+data Interrupted {}
 
 // Whether the input was read to its end, and all that was found in it was printed.
 pub spec fn is_review_complete() -> Bool {
   last io.Reader.read_line returned none
     and Monitor.read_line never failed
-    and Monitor.finish returned _
+    and Monitor.finish returned Review { stop: none, .. }
 }
 
 // Whether no line has been unreadable, no move has been refused, and every pose has been judged
@@ -39,6 +44,7 @@ type Monitor {
   tracker: Tracker = Tracker.new(),
   totals: Totals = Totals {},
   move_start: Waypoint? = none,                   // The state that the next move would start from.
+  unprinted: Stretch? = none,                     // One that has ended, but whose line was lost.
   poses: ProofOnly<List<Pose>> = proof_only([]),  // All that have been recorded, in order.
 }
   // The tracker has had every verdict, and has lost none.
@@ -48,18 +54,19 @@ type Monitor {
   claim @totals.poses == @poses.size and @totals.unjudged == unjudged_count(@poses)
   claim @totals.stretches == stretch_count(@poses) - min(open_run(@poses).size, 1)
 
-// Returns when the input ends or the task is canceled.
+// Returns when the input ends, something fails or the task is canceled.
 pub fn follow(
   take input: io.Reader,
   edit arm: Arm,
   threshold: Threshold,
   stepping: Stepping?,
-) -> Totals {
+) -> Review {
   claim before Arm.assess(_, _, used) { identical(used, threshold) }
   claim before Monitor.read_line(_, _, _, _, _, used) { identical(used, stepping) }
 
   // However the stream ends, its last stretch is reported, and no stretch is cut short before then.
   claim Monitor.finish.calls.size == 1
+  claim any Monitor.finish returned review { identical(review, result) }
   claim before Monitor.record(_, _, _) { not Monitor.finish called }
 
   // Every pose comes from a line or the move to it, so a stretch can't be split by a clear one that
@@ -78,25 +85,28 @@ pub fn follow(
   claim Monitor.read_lines.calls.size == 1
 
   // No pose is left out of the totals, and nothing is printed but the findings that they count.
-  claim if succeeds { result.poses == Monitor.record.calls.size }
+  claim result.totals.poses == Monitor.record.calls.size
   claim never uses Stdout except [Monitor.record, Monitor.finish]
 
   // No failure is swallowed, and the totals show a finding exactly when there was one.
-  claim if succeeds and not result.was_interrupted {
+  claim if result.stop is none {
     is_review_complete()
-      and (result.unjudged + result.stretches == 0) == is_all_clear()
-      and (result.poses == 0 or Arm.assess called or not is_all_clear())
+      and (result.totals.unjudged + result.totals.stretches == 0) == is_all_clear()
+      and (result.totals.poses == 0 or Arm.assess called or not is_all_clear())
   }
 
   var monitor = Monitor {}
   monitor.read_lines(input, edit arm, threshold, stepping) catch e {
     // A stream that breaks off mustn't take a warning with it.
-    totals = monitor.finish()
-    if is_interrupted() { return Totals { ..totals, was_interrupted: true } }
-    fail e
+    return monitor.finish(match e {
+      io.Error(problem) => Stop.io_failed(problem)
+      RebuildFailed(_) => Stop.rebuild_failed
+      Interrupted(_) => Stop.interrupted
+      tasks.StopReport(details) => Stop.task_stopped(details)
+    })
   }
 
-  monitor.finish()
+  monitor.finish(none)
 }
 
 fn Monitor.read_lines(
@@ -407,6 +417,9 @@ fn Monitor.record(edit self, place: Place, verdict: Verdict) {
     }
   }
 
+  // A stretch whose line is lost is kept.
+  claim if fails and verdict is :clear { stretches.summarizes(@unprinted, open_run(old @poses)) }
+
   ended = @tracker.observe(place, verdict)
   @poses = proof_only(@poses + [Pose { place, verdict }])
   @totals.poses += 1
@@ -414,27 +427,45 @@ fn Monitor.record(edit self, place: Place, verdict: Verdict) {
   if ended is not none { @totals.stretches += 1 }
 
   if verdict is :unjudged(reason) { print(report.unjudged_line(place, reason)) }
-  if ended is some(stretch) { print(report.stretch_line(stretch)) }
+  if ended is some(stretch) {
+    print(report.stretch_line(stretch)) catch e {
+      @unprinted = stretch
+      fail e
+    }
+  }
 }
 
 // Reports the stretch that's still open.
-fn Monitor.finish(take self) -> Totals {
-  claim if succeeds {
-    any Tracker.finish returned ended { has_reported(ended, open_run(old @poses)) }
+fn Monitor.finish(take self, take stop: Stop?) -> Review {
+  spec run = open_run(old @poses)
+
+  // The review is only complete if nothing stopped it, and that stretch was printed.
+  claim if print failed _ {
+    result.stop is some(:io_failed(_))
+  } else {
+    identical(result.stop, old stop)
+      and any Tracker.finish returned ended { has_reported(ended, run) }
   }
 
-  claim if succeeds {
-    result.poses == (old @poses).size
-      and result.unjudged == unjudged_count(old @poses)
-      and result.stretches == stretch_count(old @poses)
+  // The review has the stretch even if it couldn't be printed.
+  claim if run.size > 0 {
+    stretches.summarizes(result.open_stretch, run)
+  } else {
+    identical(result.open_stretch, old @unprinted)
   }
 
+  claim result.totals.poses == (old @poses).size
+    and result.totals.unjudged == unjudged_count(old @poses)
+    and result.totals.stretches == stretch_count(old @poses)
+
+  var review = Review { totals: @totals, open_stretch: @unprinted, stop }
   if @tracker.finish() is some(stretch) {
-    @totals.stretches += 1
-    print(report.stretch_line(stretch))
+    review.totals.stretches += 1
+    review.open_stretch = stretch
+    print(report.stretch_line(stretch)) catch e { review.stop = :io_failed(e) }
   }
 
-  @totals
+  review
 }
 
 // Whether all that's been printed is the line for this run's stretch, or nothing if it's empty.
@@ -450,5 +481,5 @@ spec fn has_reported(ended: Stretch?, run: [FlaggedPose]) -> Bool {
 // A signal only cancels the task at a wait, so this makes one.
 fn is_interrupted() -> Bool { not tasks.yield_now() }
 
-// Writes the line at once, even after a cancel, and fails if it's lost.
-fn print(line: Str) { tasks.uncanceled(forever, () => io.write_stdout("{line}\n")) }
+// Writes the line at once, and fails if it's lost. After a cancel, it waits five seconds at most.
+fn print(line: Str) { as_cleanup(() => io.write_stdout("{line}\n")) }

@@ -1,9 +1,12 @@
 #!/usr/bin/env python3
 """Feeds the built program a live stream, and stops it with signals."""
+import fcntl
 import os
 import re
 import signal
 import subprocess
+import sys
+import termios
 import time
 from pathlib import Path
 
@@ -31,6 +34,17 @@ def send(pipe, text):
     pipe.flush()
 
 
+def wait_until_stalled(monitor):
+    """Returns once the report's pipe is full, which is when it has stopped filling."""
+    def unread():
+        return int.from_bytes(fcntl.ioctl(monitor.stdout, termios.FIONREAD, bytes(4)), sys.byteorder)
+
+    earlier = 0
+    while (now := unread()) != earlier or now < 4096:
+        earlier = now
+        time.sleep(0.5)
+
+
 def totals_after_open_stretch(monitor, stretch):
     """Checks all of standard error, and returns a match whose one group is the number of poses."""
     log = monitor.stderr.read()
@@ -55,7 +69,7 @@ def interrupt(monitor, pipe, stop):
     assert monitor.wait() == -stop
 
 
-signal.alarm(60)
+signal.alarm(120)
 for stop in (signal.SIGINT, signal.SIGTERM, signal.SIGHUP):
     signal.signal(stop, signal.SIG_DFL)  # In case this script was started with it ignored.
     monitor = start()
@@ -103,13 +117,24 @@ Path("garbled.csv").write_text(state(1, 0) + "?\n" * 100_000)
 for ends in (True, False):
     monitor = start("garbled.csv")
     assert monitor.stdout.readline().startswith("unreadable: line 2")
-    time.sleep(0.5)  # The pipe fills.
+    wait_until_stalled(monitor)
     os.killpg(monitor.pid, signal.SIGINT)
     if ends:
         monitor.stdout.close()
     *_, stretch, totals = monitor.stderr.readlines()
     assert stretch == f"still open: {singular_at(1)}" and totals.endswith("flagged stretches: 1\n")
     assert monitor.wait() == -signal.SIGINT
+
+# A stretch that has ended counts as open if its own line is the one that's lost.
+Path("wobbly.csv").write_text("".join(state(line, 0 if line % 2 else 90) for line in range(1, 100_000)))
+monitor = start("wobbly.csv")
+assert monitor.stdout.readline() == singular_at(1)
+wait_until_stalled(monitor)
+os.killpg(monitor.pid, signal.SIGINT)
+monitor.stdout.close()
+stretch, totals = monitor.stderr.readlines()
+assert stretch == f"still open: {singular_at(2 * int(totals.split()[-1]) - 1)}", (stretch, totals)
+assert monitor.wait() == -signal.SIGINT
 
 # A stream that's clear so far hasn't passed, and a state that's only partly sent isn't judged.
 monitor = start()
