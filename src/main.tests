@@ -319,6 +319,47 @@ test "the poses between states start and end stretches, and angles aren't wrappe
   })
 }
 
+test "a tie in a cut's time is rounded away from zero, by the times as written" with scenarios {
+  input = """
+    -1.001,0,-60,90,-30,5.25,0
+    -1.000,0,-60,90,-30,-4.75,0
+    time,1,2,3,4,5,6
+    1.000,0,-60,90,-30,5.25,0
+    1.001,0,-60,90,-30,-4.75,0
+    time,1,2,3,4,5,6
+    1.0,0,-60,90,-30,5.25,0
+    1.0009998,0,-60,90,-30,-4.75,0
+    time,1,2,3,4,5,6
+    1767225600.002,0,-60,90,-30,5.25,0
+    1767225600.003,0,-60,90,-30,-4.75,0
+    """
+  var report = ""
+  for i, time in ["-1.001", "1.001", "1.000", "1767225600.003"] {
+    cut = "{time} s (between lines {3 * i + 1} and {3 * i + 2})"
+    report.add("near singular: from {cut} to {cut}, worst 0.002820 at {cut}\n")
+  }
+
+  with_tool(() => {
+    expect run_command("testdata/ur5.geom --step 5", input: input) == CommandResult {
+      exit_code: 1,
+      stdout: report,
+      stderr: "poses: 12, not judged: 0, flagged stretches: 4\n",
+    }
+  })
+}
+
+test "both ends of a stretch may be ties" with scenarios {
+  input = "0.03,0,-60,90,-30,2.1,0\n0.04,0,-60,90,-30,-1.9,0\n"
+  with_tool(() => {
+    expect run_command("testdata/ur5.geom --step 1", input: input) == CommandResult {
+      exit_code: 1,
+      stdout: "near singular: from 0.033 s (between lines 1 and 2) "
+        + "to 0.038 s (between lines 1 and 2), worst 0.001128 at 0.035 s (between lines 1 and 2)\n",
+      stderr: "poses: 5, not judged: 0, flagged stretches: 1\n",
+    }
+  })
+}
+
 test "a move whose time goes back is reported, unless a heading hides it" with scenarios {
   input = """
     5,0,-60,90,-30,5.25,0
