@@ -56,6 +56,40 @@ test "a cut's time has three decimals, however odd the states' times are" {
   expect time_halfway(-1.7e308, 1.7e308) == "0.000"
 }
 
+type Nanoseconds = Decimal(9)
+type Ticks = Int where 0 <= it <= 3000
+type FewParts = Int where 2 <= it <= 40
+
+fn waypoint_at(time: Nanoseconds) -> Waypoint {
+  text = time.text().without_trailing_zeros()
+  seconds = text.to_float() else panic("that's a number")
+  Waypoint { place: Place { line: 1, time: text }, seconds, angles: [0.0; 6] }
+}
+
+test "a cut is named by the nearest millisecond, and a tie by the one that's further from zero" (
+  offset: Ticks,
+  span: Ticks,
+  parts: FewParts,
+) {
+  // All of these are in nanoseconds.
+  tick = each(1_000_000, 100_000, 1)
+  from = each(0, 1_000_500_000, 1_767_225_600_000_500_000, -9_000_000_000_000_500_000)
+    + (offset - 1500) * tick
+  to = from + span * tick
+  move = Move { from: waypoint_at(Nanoseconds.units(from)), to: waypoint_at(Nanoseconds.units(to)) }
+  for done in 1..parts {
+    name = move.cut(done, parts).place.time
+    named = Nanoseconds.read(name) else panic("a time is a number")
+    expect name.cut('.').1?.size == 3 and name != "-0.000"
+
+    // These are multiplied by the parts, so that they're whole.
+    exact = i128(from) * parts + i128(to - from) * done
+    error = i128(named.units) * parts - exact
+    half = 500_000 * parts
+    expect error.abs() < half or error == half * exact.sign()
+  }
+}
+
 type Finite = F64 where it.is_finite()
 
 test "a cut is never past either end" (from: Finite, to: Finite, parts: Parts) {

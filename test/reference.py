@@ -8,6 +8,7 @@ import os
 import random
 import re
 import subprocess
+from decimal import Decimal
 from fractions import Fraction
 
 THRESHOLD = 0.03
@@ -144,7 +145,8 @@ def poses_on_move(joints, start, end, step, wrap):
     for done in range(1, parts):
         share = Fraction(done, parts)
         time = Fraction(time_a) + share * Fraction(time_b - time_a)
-        seconds = math.floor(time * 1000 + Fraction(1, 2)) / 1000
+        milliseconds = math.floor(abs(time) * 1000 + Fraction(1, 2))
+        seconds = Decimal(-milliseconds if time < 0 else milliseconds) / 1000
         angles = [float(Fraction(a) + share * turn) for a, turn in zip(angles_a, turns)]
         yield f"{seconds:.3f} s (between lines {line_a} and {line_b})", angles
 
@@ -204,9 +206,9 @@ def random_states(rng, joints):
 
 def random_recordings(rng, joints):
     """States whose times sometimes stand still or go back, among lines of every other kind."""
-    stream, time = [], 100.0
+    stream, time = [], Decimal(rng.choice(["100.0", "-10.0", "1767225600.0"]))
     for _ in range(60):
-        time += rng.choice([1, 1, 1, 0.5, 0, -1])
+        time += Decimal(rng.choice(["1", "0.001", "0.015", "0.5", "0", "-1"]))
         stream.append((time, random_pose(rng, joints)))
         if rng.random() < 0.3:
             stream.append(rng.choice([*BLANKS, HEADING, UNREADABLE]))
