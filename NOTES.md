@@ -45,8 +45,8 @@ None.
   10 parts at `--step 1`, and not 11.
 - The cuts are judged in order, when the later state arrives and before it. They're judged, counted
   and gathered into stretches just as states are.
-- The report names a cut as `0.045 s (between lines 3 and 4)`. Its time has three decimals, a tie is
-  rounded away from zero, and one that rounds to zero has no minus sign.
+- The report names a cut as `0.045 s (between lines 3 and 4)`. Its time goes by the states' times as
+  written, and one that rounds to zero has no minus sign.
 - A move of two or more parts is reported instead of being judged if its time goes back, or else if
   it has more than 100,000 parts. It counts as one pose that wasn't judged, and the later state is
   then judged as usual. Equal times are fine, and so is any time if the move needs no cut.

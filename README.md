@@ -36,6 +36,10 @@ The step may be any number of 0.01 or more. There's no move across a heading or 
 or to or from a state outside its limits. A move that needs a cut is reported as not judged if its
 time goes back, or if it has more than 100,000 parts.
 
+A cut's time is rounded to three decimals, and a tie goes away from zero. That's exact if both
+states' times have at most nine decimals and are within nine billion seconds of zero, as Unix times
+are. Otherwise it's only good to about 15 digits, and a tie may go either way.
+
 **Add `--wrap` if the logger wraps its angles.** It needs `--step`. Each joint then takes the short
 way from one state to the next, so 175 to -175 turns 10 degrees through 180. A difference of just 180
 stays as written. Here a shoulder turns three degrees, and is logged as going from -178.5 to 178.5:

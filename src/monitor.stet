@@ -249,12 +249,7 @@ fn Monitor.read_line(
     :state(state) => {
       place = Place { line: number, time: state.time }
       if stepping is some(given) {
-        @move_to(
-          Waypoint { place, seconds: state.seconds, angles: state.angles },
-          edit arm,
-          threshold,
-          given,
-        )
+        @move_to(Waypoint(place, state.seconds, state.angles), edit arm, threshold, given)
       }
 
       @judge(place, state.angles, edit arm, threshold)

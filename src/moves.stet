@@ -29,8 +29,20 @@ pub Obstacle is Shown {
   }
 }
 
+pub type ExactSeconds = Decimal(9)
+type RoundedSeconds = Decimal(3)
+
 // A state that a move starts or ends at.
-pub data Waypoint { place: Place, seconds: F64, angles: Angles }
+pub data Waypoint {
+  place: Place,
+  seconds: F64,
+  exact_seconds: ExactSeconds?,  // The time as written, unless it has too many digits.
+  angles: Angles,
+}
+
+pub fn Waypoint.new(place: Place, seconds: F64, angles: Angles) -> Waypoint {
+  Waypoint { place, seconds, exact_seconds: ExactSeconds.read(place.time), angles }
+}
 
 pub data Move { from: Waypoint, to: Waypoint }
 
@@ -253,7 +265,7 @@ pub fn Move.cut(self, done: Int, parts: Parts) -> Cut {
     angles[i] = interpolate(@from.angles[i], @to.angles[i], done, parts)
   }
 
-  time = time_text(interpolate(@from.seconds, @to.seconds, done, parts))
+  time = @time_text(done, parts)
   Cut { place: Place { line: @to.place.line, time, earlier_line: @from.place.line }, angles }
 }
 
@@ -292,8 +304,18 @@ fn interpolate(from: F64, to: F64, done: Int, parts: Parts) -> F64 {
   value.max_ignoring_nan(min(from, to)).min_ignoring_nan(max(from, to))
 }
 
-fn time_text(seconds: F64) -> Text {
-  text = seconds.to_fixed(3)
+// A cut's time, to three decimals. Floats can't tell a tie, so they're only for times that have too
+// many digits.
+fn Move.time_text(self, done: Int, parts: Parts) -> Text {
+  require 0 < done < parts
+
+  if @from.exact_seconds is some(from) and @to.exact_seconds is some(to) {
+    weighted = i128(from.units) * (parts - done) + i128(to.units) * done
+    milliseconds = weighted.div_round(parts * 1_000_000, :half_up) else panic("there are parts")
+    return RoundedSeconds.units(Int(milliseconds)).text()
+  }
+
+  text = interpolate(@from.seconds, @to.seconds, done, parts).to_fixed(3)
   if text == "-0.000" { "0.000" } else { text }
 }
 

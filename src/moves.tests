@@ -1,7 +1,7 @@
 fn move_between(from: Angles, to: Angles, start: F64 = 0.0, end: F64 = 1.0) -> Move {
   Move {
-    from: Waypoint { place: Place { line: 3, time: "{start}" }, seconds: start, angles: from },
-    to: Waypoint { place: Place { line: 7, time: "{end}" }, seconds: end, angles: to },
+    from: Waypoint(Place { line: 3, time: "{start}" }, start, from),
+    to: Waypoint(Place { line: 7, time: "{end}" }, end, to),
   }
 }
 
@@ -56,6 +56,16 @@ test "a cut's time has three decimals, however odd the states' times are" {
   expect time_halfway(-1.7e308, 1.7e308) == "0.000"
 }
 
+test "a time may be written in any way, and one with too many digits still names its cuts" {
+  written = each("1.001", "+1001e-3", ".1001E1", "001.001000000000000")
+  from = Waypoint(Place { line: 1, time: "1." }, 1.0, [0.0; 6])
+  to = Waypoint(Place { line: 2, time: written }, 1.001, [0.0; 6])
+  expect Move { from, to }.cut(1, 2).place.time == "1.001"
+  expect time_halfway(0.1, 0.30000000000000004) == "0.200"
+  expect time_halfway(-0.0000000001, 0.0) == "0.000"
+  expect time_halfway(1767225600002.0, 1767225600003.0) == "1767225600002.500"
+}
+
 type Nanoseconds = Decimal(9)
 type Ticks = Int where 0 <= it <= 3000
 type FewParts = Int where 2 <= it <= 40
@@ -63,7 +73,7 @@ type FewParts = Int where 2 <= it <= 40
 fn waypoint_at(time: Nanoseconds) -> Waypoint {
   text = time.text().without_trailing_zeros()
   seconds = text.to_float() else panic("that's a number")
-  Waypoint { place: Place { line: 1, time: text }, seconds, angles: [0.0; 6] }
+  Waypoint(Place { line: 1, time: text }, seconds, [0.0; 6])
 }
 
 test "a cut is named by the nearest millisecond, and a tie by the one that's further from zero" (
