@@ -26,6 +26,25 @@ expect_refusal_after() {
 { printf '\357\273\277'; sed 's/$/\r/' good.geom; } > windows.geom
 "$PROGRAM" windows.geom states.csv
 
+# A path may have any bytes, and the model is rebuilt from it when this pose crashes the library.
+# These are Latin-1, UTF-8, a character that's cut off, every byte that isn't ASCII, and characters
+# in and beside the range that Stet uses for escaping such bytes.
+echo 0,0,-60,90,-30,0,180 > crash.csv
+high_bytes=$(for byte in $(seq 128 255); do printf '\\%o' "$byte"; done)
+for bytes in 's\344ule' 's\303\244ule' '\364\217\273' "$high_bytes" \
+  '\364\217\273\244' '\364\217\272\200' '\364\217\271\277' '\364\217\274\200'; do
+  name=$(printf "$bytes")
+  mkdir "$name.d"
+  for path in "$name" "$name.d/arm.geom" "$PWD/$name.d/$name.geom"; do
+    cp good.geom "$path"
+    code=0
+    "$PROGRAM" "$path" crash.csv > out 2> err || code=$?
+    test "$code" = 1 || { echo "exit code $code for $bytes: $(cat err)"; exit 1; }
+    grep -q '^near singular: from 0 s (line 1)' out
+    grep -q 'manip: overflow' err
+  done
+done
+
 # A link may be as long as the reach, and a pedestal longer.
 sed 's/0.85/0.425/; s/0.089159/3/' good.geom > tall.geom
 "$PROGRAM" tall.geom states.csv
