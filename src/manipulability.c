@@ -2,6 +2,7 @@
 // files: legacy
 // cc: -Ilegacy legacy/geometry.c legacy/jacobian.c -lm
 #include <stdio.h>
+#include <stdlib.h>
 #include <string.h>
 #include <sys/stat.h>
 #include "manip.h"
@@ -9,14 +10,39 @@
 
 enum { error_size = 200 };
 
+// A granted path arrives as text, in which each byte that isn't UTF-8 is escaped as U+10FE00 plus
+// that byte (stet doc system.decode_file_name). This puts those bytes back.
+static void unescape(char *path) {
+  const unsigned char *from = (const unsigned char *)path;
+  while (*from) {
+    if (from[0] == 0xf4 && from[1] == 0x8f && (from[2] == 0xba || from[2] == 0xbb) && from[3]) {
+      *path++ = (char)((from[2] & 0x03) << 6 | (from[3] & 0x3f));
+      from += 4;
+    } else {
+      *path++ = (char)*from++;
+    }
+  }
+  *path = '\0';
+}
+
 // A pipe is refused, because the model couldn't be rebuilt from it.
 static manip_model *load(Text file, char error[error_size]) {
-  struct stat status;
-  if (stat(file.data, &status) == 0 && !S_ISREG(status.st_mode)) {
-    snprintf(error, error_size, "it isn't a regular file");
+  char *path = strdup(file.data);
+  if (!path) {
+    snprintf(error, error_size, "out of memory");
     return NULL;
   }
-  return manip_load(file.data, error, error_size);
+  unescape(path);
+
+  manip_model *model = NULL;
+  struct stat status;
+  if (stat(path, &status) == 0 && !S_ISREG(status.st_mode)) {
+    snprintf(error, error_size, "it isn't a regular file");
+  } else {
+    model = manip_load(path, error, error_size);
+  }
+  free(path);
+  return model;
 }
 
 static Geometry geometry_of(const manip_model *model) {
