@@ -87,6 +87,14 @@ that fails too, or if the scaled value is within 0.000001 of the threshold. A cr
   with an error that isn't listed above, such as `#NV` or `#SPILL!`, and one without seven fields.
 - **Without `--step`, a singular pose between two states is missed.** A wrist that goes from 5 to -5
   degrees gets no warning.
+- **A comment with no line end hides the first line of a recording that's joined to it.**
+- **States that are added to a file during the run aren't read.** To follow a file that grows, use a
+  pipe.
+- **A live arm that stays in a singular pose gets no warning** until it leaves, or the run ends.
+- **A wrapped state is held to its limits as written,** so it can be outside limits that the joint
+  never left.
+- **Among poses that are equally bad, rounding picks the one that's named as the worst.**
+- **One stretch can span two joined recordings.**
 
 Even with `--step`:
 
@@ -101,6 +109,8 @@ Even with `--step`:
   move is fitted to the limits alone. With limits of ±190, the angles 170, -175, -160 pass, though
   their short ways add up to 200.
 - **A repeated heading hides the move across it,** since a heading begins a new recording.
+- **A step back of under about a quarter of a microsecond in a Unix time can go unnoticed.** The move
+  is then judged.
 
 ## What's proved
 
