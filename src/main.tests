@@ -99,6 +99,32 @@ test "an unreadable line is reported, and the stretch goes on" with scenarios {
   })
 }
 
+test "a stretch runs on across lines that aren't judged, for any reason" with scenarios {
+  input = """
+    1,0,-60,90,-30,1,0
+    2,0,nan,90,-30,0,0
+    3,0,-60,90,-30,0,
+    4,361,-60,-170.5,-30,0,0
+    5,0,-60,90,-30,0,0,0
+     6 , 360 , -60 , 90 , -30 , +5e-1 , 0
+    7,0,-60,90,-30,90,0
+    """
+  with_tool(() => {
+    expect run_command("testdata/ur5.geom -", input: input) == CommandResult {
+      exit_code: 1,
+      stdout: """
+        unreadable: line 2, joint 2's angle isn't a number
+        unreadable: line 3, joint 6's angle isn't a number
+        outside limits: 4 s (line 4), joint 1 is at 361 (limits -360 to 360), joint 3 is at -170.5 (limits -170 to 170)
+        unreadable: line 5, expected 7 fields, but found 8
+        near singular: from 1 s (line 1) to 6 s (line 6), worst 0.005638 at 6 s (line 6), with 4 poses not judged
+
+        """,
+      stderr: "poses: 7, not judged: 4, flagged stretches: 1\n",
+    }
+  })
+}
+
 test "a clean recording passes under a numbered heading" with scenarios {
   input = "time, 1, 2, 3, 4, 5, 6\n" + state("0", 90) + "Time (s),1,2,3,4,5,6\n" + state("1", 90)
   with_tool(() => {
@@ -197,6 +223,33 @@ test "a comment that ends with a bare CR doesn't hide the states after it" with 
   })
 }
 
+test "a line that's only nearly a heading or a comment is reported" with scenarios {
+  input = """
+    TIME_STAMP [ms],a,b,c,d,e,f
+    (time),a,b,c,d,e,f
+    time,a,b,c,d,e,a
+    time_min,a,b,c,d,e,f
+    #n/a,0,-60,90,-30,0,0
+     #REF! ,0,-60,90,-30,0,0
+    0,0,-60,90,-30,90,0
+    # next\r1,0,-60,90,-30,0,0\r2,0,-60,90,-30,0,0
+    """
+  with_tool(() => {
+    expect run_command("testdata/ur5.geom", input: input) == CommandResult {
+      exit_code: 1,
+      stdout: """
+        unreadable: line 2, the time isn't a number
+        unreadable: line 3, the time isn't a number
+        unreadable: line 4, the time isn't a number
+        unreadable: line 6, the time isn't a number
+        unreadable: line 8, expected 7 fields, but found 13
+
+        """,
+      stderr: "poses: 6, not judged: 5, flagged stretches: 0\n",
+    }
+  })
+}
+
 const byte_order_mark = "\u{feff}"
 
 test "a joined recording may begin with a byte-order mark" with scenarios {
@@ -204,6 +257,30 @@ test "a joined recording may begin with a byte-order mark" with scenarios {
   with_tool(() => {
     expect run_command("testdata/ur5.geom", input: input).stdout
       == "near singular: from 2 s (line 2) to 2 s (line 2), worst 0.000000 at 2 s (line 2)\n"
+  })
+}
+
+test "one stretch can span two joined recordings" with scenarios {
+  recordings = """
+    {byte_order_mark}Time (s),j1,j2,j3,j4,j5,j6
+    0,0,-60,90,-30,20,0
+    1,0,-60,90,-30,4,0
+    {byte_order_mark}# second run
+    {byte_order_mark}0.5,0,-60,90,-30,3,0
+    1.5,0,-60,90,-30,20,0
+    2.5,0,-60,90,-30,-2,0
+    """
+  with_tool(() => {
+    scenarios.write_file("joined.csv", recordings.replace("\n", "\r\n"))
+    expect run_command("testdata/ur5.geom joined.csv -t 0.05") == CommandResult {
+      exit_code: 1,
+      stdout: """
+        near singular: from 1 s (line 3) to 0.5 s (line 5), worst 0.033609 at 0.5 s (line 5)
+        near singular: from 2.5 s (line 7) to 2.5 s (line 7), worst 0.022615 at 2.5 s (line 7)
+
+        """,
+      stderr: "poses: 5, not judged: 0, flagged stretches: 2\n",
+    }
   })
 }
 
@@ -237,8 +314,11 @@ fn refusal(message: Str) -> CommandResult {
 
 test "a run with nothing to judge doesn't pass" with scenarios {
   with_tool(() => {
-    expect run_command("testdata/ur5.geom", input: "# nothing\n")
-      == refusal("the stream has no joint states")
+    for input in ["# nothing\n", "time,j1,j2,j3,j4,j5,j6\n\n# the logger never started\n"] {
+      expect run_command("testdata/ur5.geom", input: input)
+        == refusal("the stream has no joint states")
+    }
+
     expect run_command("testdata/ur5.geom gone.csv") == refusal("gone.csv: no such file or folder")
     expect run_command("testdata/five_joints.geom clear.csv")
       == refusal("testdata/five_joints.geom: expected six joints, but found 5")
@@ -335,6 +415,36 @@ test "a tie in a cut's time is rounded away from zero, by the times as written" 
     """
   var report = ""
   for i, time in ["-1.001", "1.001", "1.000", "1767225600.003"] {
+    cut = "{time} s (between lines {3 * i + 1} and {3 * i + 2})"
+    report.add("near singular: from {cut} to {cut}, worst 0.002820 at {cut}\n")
+  }
+
+  with_tool(() => {
+    expect run_command("testdata/ur5.geom --step 5", input: input) == CommandResult {
+      exit_code: 1,
+      stdout: report,
+      stderr: "poses: 12, not judged: 0, flagged stretches: 4\n",
+    }
+  })
+}
+
+test "times at the edge of what's exact still name their cuts" with scenarios {
+  // The last move goes back in time, by too little to be noticed.
+  input = """
+    0.1,0,-60,90,-30,5.25,0
+    0.30000000000000004,0,-60,90,-30,-4.75,0
+    time,1,2,3,4,5,6
+    -0.0002,0,-60,90,-30,5.25,0
+    0,0,-60,90,-30,-4.75,0
+    time,1,2,3,4,5,6
+    1767225600002,0,-60,90,-30,5.25,0
+    1767225600003,0,-60,90,-30,-4.75,0
+    time,1,2,3,4,5,6
+    1767225600.0000001,0,-60,90,-30,5.25,0
+    1767225600,0,-60,90,-30,-4.75,0
+    """
+  var report = ""
+  for i, time in ["0.200", "0.000", "1767225600002.500", "1767225600.000"] {
     cut = "{time} s (between lines {3 * i + 1} and {3 * i + 2})"
     report.add("near singular: from {cut} to {cut}, worst 0.002820 at {cut}\n")
   }

@@ -120,6 +120,33 @@ review 1 'poses: 18, not judged: 1, flagged stretches: 0' uneven.geom --step 2 -
 move not judged: from 2 s (line 4) to 3 s (line 5), joint 6's short way passes its limit
 END
 
+# Either end of a short way may be a billionth of a degree past a limit, and no more.
+sed '$s/-360  360/-180  180/' "$ur5" > last_180.geom
+cat > states.csv <<'END'
+0,0,-60,90,-30,90,175
+1,0,-60,90,-30,90,-179.9999999995
+time,1,2,3,4,5,6
+2,0,-60,90,-30,90,175
+3,0,-60,90,-30,90,-179.999999998
+time,1,2,3,4,5,6
+4,0,-60,90,-30,90,179.9999999995
+5,0,-60,90,-30,90,-175
+time,1,2,3,4,5,6
+6,0,-60,90,-30,90,179.999999998
+7,0,-60,90,-30,90,-175
+END
+review 1 'poses: 14, not judged: 2, flagged stretches: 0' last_180.geom --step 2 --wrap <<'END'
+move not judged: from 2 s (line 4) to 3 s (line 5), joint 6's short way passes its limit
+move not judged: from 6 s (line 10) to 7 s (line 11), joint 6's short way passes its limit
+END
+
+# Each move is fitted to the limits alone, and each state is held to them as it's written.
+sed '$s/-360  360/-190  190/' "$ur5" > last_190.geom
+printf '%s,0,-60,90,-30,90,%s\n' 0 170 1 -175 2 -160 3 200 > states.csv
+review 1 'poses: 10, not judged: 1, flagged stretches: 0' last_190.geom --step 4 --wrap <<'END'
+outside limits: 3 s (line 4), joint 6 is at 200 (limits -190 to 190)
+END
+
 # A rebuild that fails in the middle of a move stops the run, and the open stretch is reported.
 cp "$ur5" arm.geom
 : > out

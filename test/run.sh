@@ -54,6 +54,7 @@ expect_refusal_after '$p' 'line 11: there are more than six joints'
 expect_refusal_after '2d' 'the reach is missing'
 expect_refusal_after '2p' 'line 3: the reach is given twice'
 expect_refusal_after '2s/0.85/0/' 'line 2: the reach must be above 0'
+expect_refusal_after '2s/0.85/0.4/' 'a link is longer than the reach. Are they in the same unit?'
 expect_refusal_after '2s/0.85/0.424/' 'a link is longer than the reach. Are they in the same unit?'
 expect_refusal_after '2s/0.85/nan/' 'line 2: expected reach LENGTH'
 expect_refusal_after '2s/0.85/0.85m/' 'line 2: expected reach LENGTH'
