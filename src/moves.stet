@@ -1,5 +1,6 @@
 // The motion from one joint state to the next, and the poses that it's cut into.
 
+import ./interpolation { Parts, interpolate, is_between, is_steady, max_parts }
 import ./manipulability { Angles, Geometry, Joint, joint_count }
 import ./states { Place }
 
@@ -12,9 +13,6 @@ pub type Step = F64 where it >= 0.01, "must be 0.01 or more"
 pub data Stepping { step: Step, wraps: Bool }
 
 const rounding_allowance = 1e-9
-const max_parts = 100_000
-
-pub type Parts = Int where 1 <= it <= max_parts
 
 // Why a move can't be judged. Joints are numbered from 1.
 pub type Obstacle = time_goes_back | too_long | passes_limit(joint: Int)
@@ -269,41 +267,6 @@ pub fn Move.cut(self, done: Int, parts: Parts) -> Cut {
   Cut { place: Place { line: @to.place.line, time, earlier_line: @from.place.line }, angles }
 }
 
-spec fn is_between(value: F64, from: F64, to: F64) -> Bool {
-  from.is_nan() or to.is_nan() or from <= value <= to or to <= value <= from
-}
-
-// Whether the value is where a steady change would have it, but for rounding.
-spec fn is_steady(value: F64, from: F64, to: F64, done: Int, parts: Parts) -> Bool {
-  value.abs() <= 1e6
-    and 0 <= done <= parts
-    and value.is_near(from + (to - from) / F64(parts) * F64(done), 1e-8)
-}
-
-fn interpolate(from: F64, to: F64, done: Int, parts: Parts) -> F64 {
-  require 0 < done < parts
-
-  spec is_modest = from.abs() <= 1e6 and to.abs() <= 1e6
-  claim is_between(result, from, to)
-  claim if is_modest { is_steady(result, from, to, done, parts) }
-
-  // Multiplying first keeps round numbers exact. The other way is for numbers that it overflows.
-  gone = (to - from) * F64(done) / F64(parts)
-  value = if gone.is_finite() {
-    from + gone
-  } else {
-    from / F64(parts) * F64(parts - done) + to / F64(parts) * F64(done)
-  }
-
-  prove if is_modest { gone.abs() <= 3e11 }
-  prove if is_modest { (gone - (to - from) / F64(parts) * F64(done)).abs() <= 2e-9 }
-  prove if is_modest { value >= min(from, to) - 2e-9 }
-  prove if is_modest { value <= max(from, to) + 2e-9 }
-
-  // Either end may be at a joint's limit, so rounding mustn't go past it.
-  value.max_ignoring_nan(min(from, to)).min_ignoring_nan(max(from, to))
-}
-
 // A cut's time, to three decimals. Floats can't tell a tie, so they're only for times that have too
 // many digits.
 fn Move.time_text(self, done: Int, parts: Parts) -> Text {
@@ -317,36 +280,4 @@ fn Move.time_text(self, done: Int, parts: Parts) -> Text {
 
   text = interpolate(@from.seconds, @to.seconds, done, parts).to_fixed(3)
   if text == "-0.000" { "0.000" } else { text }
-}
-
-// From one pose of a move to the next, both states included, no joint turns more than the step, but
-// for rounding. Rounding grows with the angles, so this is for those up to a million degrees.
-pub proof fn leaves_no_gap(
-  whole: Move,
-  step: Step,
-  geometry: Geometry,
-  plan: Plan,
-  done: Int,
-  joint: Int,
-) {
-  spec move = plan.move
-  spec parts = plan.parts
-
-  require whole.plan(step, geometry) returns made and identical(made, plan)
-  require 0 <= done < parts, 0 <= joint < 6
-  require move.from.angles[joint].abs() <= 1e6, move.to.angles[joint].abs() <= 1e6
-
-  spec here = if done == 0 { move.from.angles } else { move.cut(done, parts).angles }
-  spec next = if done + 1 == parts { move.to.angles } else { move.cut(done + 1, parts).angles }
-  claim next[joint].is_near(here[joint], step + 1e-7)
-
-  from = move.from.angles[joint]
-  to = move.to.angles[joint]
-  prove whole.fits(parts, step)
-  if step <= 1e7 {
-    stride_fits(whole.from.angles[joint], whole.to.angles[joint], from, to, parts, step)
-  }
-
-  ends_are_steady(from, to, parts)
-  steady_values_are_near(here[joint], next[joint], from, to, done, parts, step)
 }

@@ -1,6 +1,38 @@
-// The arithmetic behind `leaves_no_gap`, for one joint.
+// The proof that a move's cuts leave no gap wider than the step, and then its lemmas.
 
 part of moves
+
+// From one pose of a move to the next, both states included, no joint turns more than the step, but
+// for rounding. Rounding grows with the angles, so this is for those up to a million degrees.
+pub proof fn leaves_no_gap(
+  whole: Move,
+  step: Step,
+  geometry: Geometry,
+  plan: Plan,
+  done: Int,
+  joint: Int,
+) {
+  spec move = plan.move
+  spec parts = plan.parts
+
+  require whole.plan(step, geometry) returns made and identical(made, plan)
+  require 0 <= done < parts, 0 <= joint < 6
+  require move.from.angles[joint].abs() <= 1e6, move.to.angles[joint].abs() <= 1e6
+
+  spec here = if done == 0 { move.from.angles } else { move.cut(done, parts).angles }
+  spec next = if done + 1 == parts { move.to.angles } else { move.cut(done + 1, parts).angles }
+  claim next[joint].is_near(here[joint], step + 1e-7)
+
+  from = move.from.angles[joint]
+  to = move.to.angles[joint]
+  prove whole.fits(parts, step)
+  if step <= 1e7 {
+    stride_fits(whole.from.angles[joint], whole.to.angles[joint], from, to, parts, step)
+  }
+
+  ends_are_steady(from, to, parts)
+  steady_values_are_near(here[joint], next[joint], from, to, done, parts, step)
+}
 
 proof fn ends_are_steady(from: F64, to: F64, parts: Parts) {
   require from.abs() <= 1e6, to.abs() <= 1e6
