@@ -5,9 +5,9 @@ import tasks
 import ./arm { Arm, RebuildFailed, is_within_limits }
 import ./history { Pose, has_findings, open_run, stretch_count, unjudged_count }
 import ./manipulability { Angles }
-import ./moves { Cut, Move, Plan, Step, Stepping, Waypoint }
+import ./moves { Cut, Move, Plan, Step, Stepping }
 import ./report
-import ./states { Place }
+import ./states { JointState, Place }
 import ./stretches { FlaggedPose, Stretch, Tracker }
 import ./verdicts { Threshold, Verdict }
 
@@ -43,7 +43,7 @@ pub spec fn is_all_clear() -> Bool {
 type Monitor {
   tracker: Tracker = Tracker.new(),
   totals: Totals = Totals {},
-  move_start: Waypoint? = none,                   // The state that the next move would start from.
+  move_start: JointState? = none,                 // The state that the next move would start from.
   unprinted: Stretch? = none,                     // One that has ended, but whose line was lost.
   poses: ProofOnly<List<Pose>> = proof_only([]),  // All that have been recorded, in order.
 }
@@ -135,7 +135,7 @@ fn Monitor.read_lines(
 
   // However slow the lines that have already been read, a signal waits for one of them at most.
   claim before Monitor.read_line(_, number, _, _, _, _) {
-    is_interrupted.calls.size == number + Move.cut.calls.size and last is_interrupted returned false
+    is_interrupted.calls.size == number + Plan.cut.calls.size and last is_interrupted returned false
   }
 
   claim if succeeds {
@@ -156,7 +156,7 @@ fn Monitor.read_lines(
   var number = 0
   while input.read_line() is some(line) {
     invariant number == io.Reader.read_line.calls.size and number == Monitor.read_line.calls.size
-    invariant is_interrupted.calls.size == number + Move.cut.calls.size
+    invariant is_interrupted.calls.size == number + Plan.cut.calls.size
     invariant Monitor.read_line never failed
     invariant if Monitor.read_line never called {
       identical(@move_start, old @move_start)
@@ -188,37 +188,35 @@ fn Monitor.read_line(
   // state is judged by its own angles.
   claim if succeeds {
     Monitor.record.calls.size
-      == Move.cut.calls.size
+      == Plan.cut.calls.size
         + (if Move.plan failed _ { 1 } else { 0 })
-        + (if states.parse(line) returns :heading | :blank { 0 } else { 1 })
+        + (if states.parse(number, line) returns :heading | :blank { 0 } else { 1 })
   }
 
-  claim if succeeds and states.parse(line) returns :state(state) {
+  claim if succeeds and states.parse(number, line) returns :state(state) {
     last Monitor.judge(_, place, angles) returned _
-      and place == Place { line: number, time: state.time }
+      and place == state.place()
       and identical(angles, state.angles)
   }
 
   // With a step, each state is moved to before it's judged. Without one, none is.
   claim if succeeds {
     Monitor.move_to.calls.size
-      == if stepping is not none and states.parse(line) returns :state(_) { 1 } else { 0 }
+      == if stepping is not none and states.parse(number, line) returns :state(_) { 1 } else { 0 }
   }
 
   claim before Monitor.move_to(now, to, _, _, used) {
     Monitor.record never called
       and identical(now.move_start, old @move_start)
       and identical(some(used), stepping)
-      and states.parse(line) returns :state(state)
-      and to.place == Place { line: number, time: state.time }
-      and identical(to.seconds, state.seconds)
-      and identical(to.angles, state.angles)
+      and states.parse(number, line) returns :state(state)
+      and identical(to, state)
   }
 
   claim never uses Monitor.judge_move except [Monitor.move_to]
 
   // A heading or an unreadable line leaves no state to move from, and a blank line changes nothing.
-  claim if states.parse(line) returns :state(_) | :blank {
+  claim if states.parse(number, line) returns :state(_) | :blank {
     (Monitor.move_to never called and identical(@move_start, old @move_start))
       or any Monitor.move_to(_, to, _, _, _) returned _ { identical(@move_start, some(to)) }
       or fails
@@ -227,7 +225,7 @@ fn Monitor.read_line(
   }
 
   claim before Monitor.record(_, place, verdict) {
-    states.parse(line) returns :state(_)
+    states.parse(number, line) returns :state(_)
       or (place.line == number and verdict is :unjudged(:unreadable(_)))
   }
 
@@ -238,7 +236,7 @@ fn Monitor.read_line(
 
   claim if succeeds { Arm.assess never failed }
 
-  parsed = states.parse(line) catch problem {
+  parsed = states.parse(number, line) catch problem {
     @move_start = none
     return @record(Place { line: number, time: "" }, :unjudged(:unreadable(problem)))
   }
@@ -247,12 +245,8 @@ fn Monitor.read_line(
     :blank => {}
     :heading => @move_start = none
     :state(state) => {
-      place = Place { line: number, time: state.time }
-      if stepping is some(given) {
-        @move_to(Waypoint(place, state.seconds, state.angles), edit arm, threshold, given)
-      }
-
-      @judge(place, state.angles, edit arm, threshold)
+      if stepping is some(given) { @move_to(state, edit arm, threshold, given) }
+      @judge(state.place(), state.angles, edit arm, threshold)
     }
   }
 }
@@ -260,7 +254,7 @@ fn Monitor.read_line(
 // Judges the move to this state, if there is one.
 fn Monitor.move_to(
   edit self,
-  to: Waypoint,
+  to: JointState,
   edit arm: Arm,
   threshold: Threshold,
   stepping: Stepping,
@@ -301,15 +295,15 @@ fn Monitor.judge_move(edit self, move: Move, edit arm: Arm, threshold: Threshold
 
   // Every cut is judged, once and in order, and nothing else is.
   claim before Monitor.judge(_, place, angles, _, _) {
-    Move.cut.calls.size == Monitor.judge.calls.size + 1
-      and last Move.cut returned cut
+    Plan.cut.calls.size == Monitor.judge.calls.size + 1
+      and last Plan.cut returned cut
       and identical(cut, Cut { place, angles })
   }
 
-  claim before Move.cut(whole, done, parts) {
-    done == Move.cut.calls.size + 1
+  claim before Plan.cut(used, done) {
+    done == Plan.cut.calls.size + 1
       and move.plan(step, old arm.geometry) returns plan
-      and identical(plan, Plan { move: whole, parts })
+      and identical(plan, used)
   }
 
   claim if succeeds {
@@ -324,8 +318,8 @@ fn Monitor.judge_move(edit self, move: Move, edit arm: Arm, threshold: Threshold
   claim before Monitor.record(_, place, verdict) {
     Move.plan returned _
       or any Move.plan failed obstacle {
-        place == move.to.place
-          and identical(verdict, :unjudged(:bad_move(move.from.place, obstacle)))
+        place == move.to.place()
+          and identical(verdict, :unjudged(:bad_move(move.from.place(), obstacle)))
       }
   }
 
@@ -334,11 +328,11 @@ fn Monitor.judge_move(edit self, move: Move, edit arm: Arm, threshold: Threshold
     is_interrupted.calls.size == Monitor.judge.calls.size + 1 and last is_interrupted returned false
   }
 
-  claim if succeeds { is_interrupted.calls.size == Move.cut.calls.size }
+  claim if succeeds { is_interrupted.calls.size == Plan.cut.calls.size }
 
   // Each cut counts as one pose, and so does a move that isn't judged.
   claim if succeeds {
-    Monitor.record.calls.size == Move.cut.calls.size + if Move.plan failed _ { 1 } else { 0 }
+    Monitor.record.calls.size == Plan.cut.calls.size + if Move.plan failed _ { 1 } else { 0 }
   }
 
   claim @totals.poses == old @totals.poses + Monitor.record.calls.size
@@ -350,16 +344,16 @@ fn Monitor.judge_move(edit self, move: Move, edit arm: Arm, threshold: Threshold
   claim identical(@move_start, old @move_start) and identical(arm.geometry, old arm.geometry)
 
   plan = move.plan(step, arm.geometry) catch obstacle {
-    return @record(move.to.place, :unjudged(:bad_move(move.from.place, obstacle)))
+    return @record(move.to.place(), :unjudged(:bad_move(move.from.place(), obstacle)))
   }
 
   for done in 1..plan.parts {
-    invariant Move.cut.calls.size == done - 1 and Monitor.judge.calls.size == done - 1
+    invariant Plan.cut.calls.size == done - 1 and Monitor.judge.calls.size == done - 1
     invariant Monitor.record.calls.size == done - 1 and is_interrupted.calls.size == done - 1
 
     if is_interrupted() { fail Interrupted {} }
 
-    cut = plan.move.cut(done, plan.parts)
+    cut = plan.cut(done)
     @judge(cut.place, cut.angles, edit arm, threshold)
   }
 }

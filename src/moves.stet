@@ -2,7 +2,8 @@
 
 import ./interpolation { Parts, interpolate, is_between, is_steady, max_parts }
 import ./manipulability { Angles, Geometry, Joint, joint_count }
-import ./states { Place }
+import ./states { JointState, Place }
+import ./times { Span }
 
 part proofs/moves
 
@@ -27,25 +28,17 @@ pub Obstacle is Shown {
   }
 }
 
-pub type ExactSeconds = Decimal(9)
-type RoundedSeconds = Decimal(3)
-
-// A state that a move starts or ends at.
-pub data Waypoint {
-  place: Place,
-  seconds: F64,
-  exact_seconds: ExactSeconds?,  // The time as written, unless it has too many digits.
-  angles: Angles,
-}
-
-pub fn Waypoint.new(place: Place, seconds: F64, angles: Angles) -> Waypoint {
-  Waypoint { place, seconds, exact_seconds: ExactSeconds.read(place.time), angles }
-}
-
-pub data Move { from: Waypoint, to: Waypoint }
+pub data Move { from: JointState, to: JointState }
 
 // A move that can be judged, and how many parts to cut it into.
-pub data Plan { move: Move, parts: Parts }
+pub data Plan {
+  earlier_line: Int,
+  later_line: Int,
+  times: Span,
+  start: Angles,
+  end: Angles,
+  parts: Parts,
+}
 
 // A pose between two states.
 pub data Cut { place: Place, angles: Angles }
@@ -53,8 +46,8 @@ pub data Cut { place: Place, angles: Angles }
 // The same move, with each joint going the short way round. Its ends are the same poses, but their
 // angles may be whole turns from those that were written.
 pub fn Move.short_way(self, geometry: Geometry) -> Move {
-  claim result.from.place == @from.place and identical(result.from.seconds, @from.seconds)
-  claim result.to.place == @to.place and identical(result.to.seconds, @to.seconds)
+  claim result.from.line == @from.line and identical(result.from.time, @from.time)
+  claim result.to.line == @to.line and identical(result.to.time, @to.time)
   claim every i in 0..6 {
     goes_short_way(@from.angles[i], @to.angles[i], result.from.angles[i], result.to.angles[i])
   }
@@ -176,24 +169,30 @@ pub fn Move.plan(self, step: Step, geometry: Geometry) -> Plan {
 
   // Its ends are inside the limits. Only one that was outside is changed, by a billionth at most.
   claim if succeeds {
-    is_held(result.move.from, @from, geometry) and is_held(result.move.to, @to, geometry)
+    is_held(result.start, @from.angles, geometry) and is_held(result.end, @to.angles, geometry)
+  }
+
+  claim if succeeds {
+    result.earlier_line == @from.line
+      and result.later_line == @to.line
+      and identical(result.times, Span(@from.time, @to.time))
   }
 
   parts = @count_parts(step)
-  var move = copy self
+  var start = @from.angles, end = @to.angles
   for i, joint in geometry.joints {
-    move.from.angles[i] =
-      held_to_limits(joint, @from.angles[i]) else fail Obstacle.passes_limit(i + 1)
-    move.to.angles[i] = held_to_limits(joint, @to.angles[i]) else fail Obstacle.passes_limit(i + 1)
+    start[i] = held_to_limits(joint, @from.angles[i]) else fail Obstacle.passes_limit(i + 1)
+    end[i] = held_to_limits(joint, @to.angles[i]) else fail Obstacle.passes_limit(i + 1)
   }
 
-  Plan { move, parts }
+  times = Span(@from.time, @to.time)
+  Plan { earlier_line: @from.line, later_line: @to.line, times, start, end, parts }
 }
 
-spec fn is_held(held: Waypoint, end: Waypoint, geometry: Geometry) -> Bool {
-  identical(held, Waypoint { ..end, angles: held.angles }) and every i in 0..6 {
+spec fn is_held(held: Angles, end: Angles, geometry: Geometry) -> Bool {
+  every i in 0..6 {
     joint = geometry.joints[i]
-    (angle, was) = (held.angles[i], end.angles[i])
+    (angle, was) = (held[i], end[i])
     joint.low <= angle <= joint.high
       and (angle == was
         or (not (joint.low <= was <= joint.high) and angle.is_near(was, 0.000000001)))
@@ -209,7 +208,7 @@ spec fn Move.fits(self, parts: Int, step: Step) -> Bool {
 
 // The fewest equal parts in which no joint turns more than the step.
 fn Move.count_parts(self, step: Step) -> Parts {
-  spec goes_back = @to.seconds < @from.seconds
+  spec goes_back = @to.time.seconds < @from.time.seconds
   claim if succeeds {
     @fits(result, step) and (result == 1 or not @fits(result - 1, step))
   }
@@ -224,7 +223,7 @@ fn Move.count_parts(self, step: Step) -> Parts {
   }
 
   if steps.all(count => count <= 1.0) { return 1 }
-  if @to.seconds < @from.seconds { fail Obstacle.time_goes_back }
+  if @to.time.seconds < @from.time.seconds { fail Obstacle.time_goes_back }
   if not steps.all(count => count <= F64(max_parts)) { fail Obstacle.too_long }
 
   var parts = 1
@@ -247,37 +246,20 @@ fn round_up(count: F64) -> Int {
 }
 
 // The pose that's reached once `done` of the parts are done.
-pub fn Move.cut(self, done: Int, parts: Parts) -> Cut {
-  require 0 < done < parts
+pub fn Plan.cut(self, done: Int) -> Cut {
+  require 0 < done < @parts
 
-  claim result.place.earlier_line == @from.place.line and result.place.line == @to.place.line
+  claim result.place.earlier_line == @earlier_line and result.place.line == @later_line
   claim every i in 0..joint_count {
-    identical(result.angles[i], interpolate(@from.angles[i], @to.angles[i], done, parts))
+    identical(result.angles[i], interpolate(@start[i], @end[i], done, @parts))
   }
 
   // Rounding never takes a joint past either end, which may be at its limit.
-  claim every i in 0..joint_count { is_between(result.angles[i], @from.angles[i], @to.angles[i]) }
+  claim every i in 0..joint_count { is_between(result.angles[i], @start[i], @end[i]) }
 
   var angles: Angles = [0.0; joint_count]
-  for i in 0..joint_count {
-    angles[i] = interpolate(@from.angles[i], @to.angles[i], done, parts)
-  }
+  for i in 0..joint_count { angles[i] = interpolate(@start[i], @end[i], done, @parts) }
 
-  time = @time_text(done, parts)
-  Cut { place: Place { line: @to.place.line, time, earlier_line: @from.place.line }, angles }
-}
-
-// A cut's time, to three decimals. Floats can't tell a tie, so they're only for times that have too
-// many digits.
-fn Move.time_text(self, done: Int, parts: Parts) -> Text {
-  require 0 < done < parts
-
-  if @from.exact_seconds is some(from) and @to.exact_seconds is some(to) {
-    weighted = i128(from.units) * (parts - done) + i128(to.units) * done
-    milliseconds = weighted.div_round(parts * 1_000_000, :half_up) else panic("there are parts")
-    return RoundedSeconds.units(Int(milliseconds)).text()
-  }
-
-  text = interpolate(@from.seconds, @to.seconds, done, parts).to_fixed(3)
-  if text == "-0.000" { "0.000" } else { text }
+  time = @times.text_at(done, @parts)
+  Cut { place: Place { line: @later_line, time, earlier_line: @earlier_line }, angles }
 }

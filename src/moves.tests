@@ -1,7 +1,9 @@
+import ./times { Time }
+
 fn move_between(from: Angles, to: Angles, start: F64 = 0.0, end: F64 = 1.0) -> Move {
   Move {
-    from: Waypoint(Place { line: 3, time: "{start}" }, start, from),
-    to: Waypoint(Place { line: 7, time: "{end}" }, end, to),
+    from: JointState { line: 3, time: Time { written: "{start}", seconds: start }, angles: from },
+    to: JointState { line: 7, time: Time { written: "{end}", seconds: end }, angles: to },
   }
 }
 
@@ -38,73 +40,21 @@ test "a time that goes back only matters to a move that needs a cut, however lon
 
 test "the angles and the time change steadily, and aren't wrapped" {
   move = move_between([170.0, 0.0, 1.0, 180.0, -8.0, 4.0], [-170.0, 4.0, 1.0, 180.0, 0.0, -4.0])
-  expect move.cut(1, 4) == Cut {
+  plan = move.plan(85.0, unlimited)
+  expect plan.cut(1) == Cut {
     place: Place { line: 7, time: "0.250", earlier_line: 3 },
     angles: [85.0, 1.0, 1.0, 180.0, -6.0, 2.0],
   }
 
-  expect move.cut(2, 4).angles == [0.0, 2.0, 1.0, 180.0, -4.0, 0.0]
-}
-
-fn time_halfway(start: F64, end: F64) -> Text { turn(0.0, 2.0, start, end).cut(1, 2).place.time }
-
-test "a cut's time has three decimals, however odd the states' times are" {
-  expect time_halfway(1799280000.25, 1799280000.35) == "1799280000.300"
-  expect time_halfway(0.0, 0.125) == "0.063"
-  expect time_halfway(-0.002, 0.0) == "-0.001"
-  expect time_halfway(-0.0002, 0.0) == "0.000"
-  expect time_halfway(-1.7e308, 1.7e308) == "0.000"
-}
-
-test "a time may be written in any way, and one with too many digits still names its cuts" {
-  written = each("1.001", "+1001e-3", ".1001E1", "001.001000000000000")
-  from = Waypoint(Place { line: 1, time: "1." }, 1.0, [0.0; 6])
-  to = Waypoint(Place { line: 2, time: written }, 1.001, [0.0; 6])
-  expect Move { from, to }.cut(1, 2).place.time == "1.001"
-  expect time_halfway(0.1, 0.30000000000000004) == "0.200"
-  expect time_halfway(-0.0000000001, 0.0) == "0.000"
-  expect time_halfway(1767225600002.0, 1767225600003.0) == "1767225600002.500"
-}
-
-type Nanoseconds = Decimal(9)
-type Ticks = Int where 0 <= it <= 3000
-type FewParts = Int where 2 <= it <= 40
-
-fn waypoint_at(time: Nanoseconds) -> Waypoint {
-  text = time.text().without_trailing_zeros()
-  seconds = text.to_float() else panic("that's a number")
-  Waypoint(Place { line: 1, time: text }, seconds, [0.0; 6])
-}
-
-test "a cut is named by the nearest millisecond, and a tie by the one that's further from zero" (
-  offset: Ticks,
-  span: Ticks,
-  parts: FewParts,
-) {
-  // All of these are in nanoseconds.
-  tick = each(1_000_000, 100_000, 1)
-  from = each(0, 1_000_500_000, 1_767_225_600_000_500_000, -9_000_000_000_000_500_000)
-    + (offset - 1500) * tick
-  to = from + span * tick
-  move = Move { from: waypoint_at(Nanoseconds.units(from)), to: waypoint_at(Nanoseconds.units(to)) }
-  for done in 1..parts {
-    name = move.cut(done, parts).place.time
-    named = Nanoseconds.read(name) else panic("a time is a number")
-    expect name.cut('.').1?.size == 3 and name != "-0.000"
-
-    // These are multiplied by the parts, so that they're whole.
-    exact = i128(from) * parts + i128(to - from) * done
-    error = i128(named.units) * parts - exact
-    half = 500_000 * parts
-    expect error.abs() < half or error == half * exact.sign()
-  }
+  expect plan.cut(2).angles == [0.0, 2.0, 1.0, 180.0, -4.0, 0.0]
 }
 
 type Finite = F64 where it.is_finite()
 
 test "a cut is never past either end" (from: Finite, to: Finite, parts: Parts) {
   if parts == 1 { return }
-  angle = turn(from, to).cut(each(1, parts / 2, parts - 1), parts).angles[0]
+  plan = Plan { ..turn(0.0, 0.0).plan(1.0, unlimited), start: [from; 6], end: [to; 6], parts }
+  angle = plan.cut(each(1, parts / 2, parts - 1)).angles[0]
   expect min(from, to) <= angle <= max(from, to)
 }
 
@@ -125,10 +75,10 @@ test "a move is cut as exact arithmetic would cut it" (
   var parts = 1
   for i in 0..6 { parts = max(parts, (to[i] - from[i]).abs().ceil_div(step)) }
 
-  move = move_between(to_degrees(from), to_degrees(to))
-  expect move.count_parts(F64(step) / 100.0) == parts
+  plan = move_between(to_degrees(from), to_degrees(to)).plan(F64(step) / 100.0, unlimited)
+  expect plan.parts == parts
   for done in 1..parts {
-    for i, angle in move.cut(done, parts).angles {
+    for i, angle in plan.cut(done).angles {
       exact = F64(from[i] * (parts - done) + to[i] * done) / F64(100 * parts)
       expect angle.is_near(exact, 1e-12)
     }
@@ -228,14 +178,15 @@ fn plan_short_way(move: Move, geometry: Geometry, step: Step = 1.0) -> Plan {
 test "a short way may end a billionth of a degree past a limit, and is then held to it" {
   sign = each(1.0, -1.0)
   geometry = limited_to(-180.0, 180.0)
-  expect plan_short_way(turn(sign * 175.0, sign * each(-180.0, -179.9999999991)), geometry)
-    == Plan { move: turn(sign * 175.0, sign * 180.0), parts: 5 }
+  plan = plan_short_way(turn(sign * 175.0, sign * each(-180.0, -179.9999999991)), geometry)
+  expect plan == turn(sign * 175.0, sign * 180.0).plan(1.0, geometry)
+  expect plan.start == [sign * 175.0; 6] and plan.end == [sign * 180.0; 6] and plan.parts == 5
   expect plan_short_way(turn(sign * 175.0, sign * -179.9999999989), geometry) fails :passes_limit(1)
 }
 
 test "a short way a whole turn away may start a billionth of a degree past a limit" {
   geometry = limited_to(-180.0, 180.0)
-  expect plan_short_way(turn(179.9999999991, -175.0), geometry).move.from.angles == [-180.0; 6]
+  expect plan_short_way(turn(179.9999999991, -175.0), geometry).start == [-180.0; 6]
   expect plan_short_way(turn(179.9999999989, -175.0), geometry) fails :passes_limit(1)
 }
 

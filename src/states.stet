@@ -1,9 +1,15 @@
 // Reads the lines of a stream: a time in seconds and six joint angles, with commas between them.
 
 import ./manipulability { Angles, joint_count }
+import ./times { Time }
 
-// The report gives the time as it was written, so that's kept beside its value.
-pub data JointState { time: Text, seconds: F64, angles: Angles }
+pub data JointState { line: Int, time: Time, angles: Angles }
+
+pub fn JointState.place(self) -> Place {
+  claim result == Place { line: @line, time: @time.written }
+
+  Place { line: @line, time: @time.written }
+}
 
 // Where a pose is in the stream. One that lies between two states has the later state's line, and
 // the earlier one's too.
@@ -24,7 +30,7 @@ pub Unreadable is Shown {
   }
 }
 
-pub fn parse(line: [u8]) -> Line {
+pub fn parse(number: Int, line: [u8]) -> Line {
   spec written = (if line.starts_with("\u{feff}") { line[3..] } else { line }).trim()
   spec columns = written.parts(',')
 
@@ -43,11 +49,12 @@ pub fn parse(line: [u8]) -> Line {
     not written.has('\r')
   }
 
-  // A state has the time and the angles that its line gives, in their order.
+  // A state has its line's number, and the time and the angles that the line gives, in their order.
   claim if succeeds and result is :state(state) {
     columns.size == 7
-      and state.time.bytes == columns[0].trim()
-      and identical(state.time.to_float(), some(state.seconds))
+      and state.line == number
+      and state.time.written.bytes == columns[0].trim()
+      and identical(state.time.written.to_float(), some(state.time.seconds))
       and every i in 0..6 {
         identical(columns[i + 1].trim().to_float(), some(state.angles[i]))
       }
@@ -71,7 +78,7 @@ pub fn parse(line: [u8]) -> Line {
     angles[i] = fields[i + 1].trim().to_float() else fail Unreadable.bad_angle(i + 1)
   }
 
-  :state(JointState { time, seconds, angles })
+  :state(JointState { line: number, time: Time { written: time, seconds }, angles })
 }
 
 // A comment is skipped in silence, so a state whose time a spreadsheet has lost mustn't pass for

@@ -1,20 +1,25 @@
-expect parse("0.10, 1,-2.5 ,3e1,4,5,+6")
-  == :state(JointState { time: "0.10", seconds: 0.1, angles: [1.0, -2.5, 30.0, 4.0, 5.0, 6.0] })
+fn parsed(line: [u8]) -> Line { parse(4, line) }
+
+expect parsed("0.10, 1,-2.5 ,3e1,4,5,+6") == :state(JointState {
+  line: 4,
+  time: Time { written: "0.10", seconds: 0.1 },
+  angles: [1.0, -2.5, 30.0, 4.0, 5.0, 6.0],
+})
 
 test "blank lines, comments and headings hold no state" {
-  expect parse(each("", " \t", "# note\r", "# 0,1,2,3,4,5,6", "# time,1,2,3,4,5,6")) is :blank
-  expect parse(each("time,j1,j2,j3,j4,j5,j6", "Timestamp,1,2,3,4,5,6")) is :heading
+  expect parsed(each("", " \t", "# note\r", "# 0,1,2,3,4,5,6", "# time,1,2,3,4,5,6")) is :blank
+  expect parsed(each("time,j1,j2,j3,j4,j5,j6", "Timestamp,1,2,3,4,5,6")) is :heading
 }
 
 test "a heading may name its columns in any way" {
-  expect parse(each("Time (s), θ1, θ2, θ3, θ4, θ5, θ6", "timeMs,a,b,c,d,e,f", "TIME,1,2,3,4,5,6"))
+  expect parsed(each("Time (s), θ1, θ2, θ3, θ4, θ5, θ6", "timeMs,a,b,c,d,e,f", "TIME,1,2,3,4,5,6"))
     is :heading
 }
 
 test "the time's column may have a unit" {
   name = each("time", "Timestamp", "time_stamp")
   unit = each("", " [s]", "/s", "_sec", "Secs", " (seconds)", "_ms", "_us", " ns ")
-  expect parse("{name}{unit},a,b,c,d,e,f") is :heading
+  expect parsed("{name}{unit},a,b,c,d,e,f") is :heading
 }
 
 table TimeName | written: Str {
@@ -45,7 +50,7 @@ test "a heading is skipped however it names the time, labels the joints and spac
   prefix = each("", "j", "Axis ")
   var fields: List<Text> = [name.written]
   for joint in 1..=6 { fields.push("{prefix}{joint}") }
-  expect parse(padded_line(fields, paddings)) is :heading
+  expect parsed(padded_line(fields, paddings)) is :heading
 }
 
 test "a line that numbers any joint wrongly isn't a heading" (
@@ -55,11 +60,11 @@ test "a line that numbers any joint wrongly isn't a heading" (
   var fields: List<Text> = [name.written, "1", "2", "3", "4", "5", "6"]
   joint = each(1..7)
   fields[joint] = each("{joint - 1}", "{joint + 1}", "{joint}0", "{joint}.0", "j{joint}", "")
-  expect parse(padded_line(fields, paddings)) fails :bad_time
+  expect parsed(padded_line(fields, paddings)) fails :bad_time
 }
 
 test "a state or a lost sample isn't taken for a heading" {
-  expect parse(
+  expect parsed(
     each(
       "timeout,0,-60,90,-30,0,0",
       "timeout,1,2,3,4,5,6",
@@ -95,7 +100,7 @@ test "a first field that gives a time or reports trouble never makes a heading" 
     line.add(if has_angles { ",j{i + 1}={angle}" } else { ",j{i + 1}" })
   }
 
-  expect parse(line) fails :bad_time
+  expect parsed(line) fails :bad_time
 }
 
 table SpreadsheetError | written: Str {
@@ -123,30 +128,30 @@ test "a line that begins with # is a comment unless it's a state with an error f
 
   mark = each("", "\u{feff}")
   line = mark + padded_line(fields, paddings)
-  expect parse(line) fails :bad_time
+  expect parsed(line) fails :bad_time
 
   // With a field more or fewer, or with anything else in the first, it's a comment.
-  expect parse("{line},0") is :blank and parse(line.cut_last(',').0) is :blank
+  expect parsed("{line},0") is :blank and parsed(line.cut_last(',').0) is :blank
   for first in ["#", "#{angles[0]}", "##{angles[0]}", "# {error}", "{error}0", "{error} note"] {
     fields[0] = first
-    expect parse(mark + padded_line(fields, paddings)) is :blank
+    expect parsed(mark + padded_line(fields, paddings)) is :blank
   }
 }
 
 test "anything else that isn't a state is refused" {
-  expect parse("0,1,2,3,4,5") fails :wrong_field_count(6)
-  expect parse("0,1,2,3,4,5,6,7") fails :wrong_field_count(8)
-  expect parse("timeout on joint 3") fails :wrong_field_count(1)
-  expect parse("noon,1,2,3,4,5,6") fails :bad_time
-  expect parse(concat([[0xff], ",1,2,3,4,5,6"])) fails :bad_time
-  expect parse("0,1,2,{each("", "x", "nan", "inf", "1e999")},4,5,6") fails :bad_angle(3)
+  expect parsed("0,1,2,3,4,5") fails :wrong_field_count(6)
+  expect parsed("0,1,2,3,4,5,6,7") fails :wrong_field_count(8)
+  expect parsed("timeout on joint 3") fails :wrong_field_count(1)
+  expect parsed("noon,1,2,3,4,5,6") fails :bad_time
+  expect parsed(concat([[0xff], ",1,2,3,4,5,6"])) fails :bad_time
+  expect parsed("0,1,2,{each("", "x", "nan", "inf", "1e999")},4,5,6") fails :bad_angle(3)
 }
 
 type Finite = F64 where it.is_finite()
 
 test "a state reads back as it was written" (time: Finite, angles: [Finite; 6]) {
   fields = angles.map(angle => "{angle}").join(",")
-  :state(state) = parse("{time},{fields}") else panic("the line holds a state")
-  expect state.time == "{time}" and state.seconds == time
+  :state(state) = parsed("{time},{fields}") else panic("the line holds a state")
+  expect state.time.written == "{time}" and state.time.seconds == time
   for i in 0..6 { expect state.angles[i] == angles[i] }
 }

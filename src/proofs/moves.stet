@@ -12,19 +12,18 @@ pub proof fn leaves_no_gap(
   done: Int,
   joint: Int,
 ) {
-  spec move = plan.move
   spec parts = plan.parts
 
   require whole.plan(step, geometry) returns made and identical(made, plan)
   require 0 <= done < parts, 0 <= joint < 6
-  require move.from.angles[joint].abs() <= 1e6, move.to.angles[joint].abs() <= 1e6
+  require plan.start[joint].abs() <= 1e6, plan.end[joint].abs() <= 1e6
 
-  spec here = if done == 0 { move.from.angles } else { move.cut(done, parts).angles }
-  spec next = if done + 1 == parts { move.to.angles } else { move.cut(done + 1, parts).angles }
+  spec here = if done == 0 { plan.start } else { plan.cut(done).angles }
+  spec next = if done + 1 == parts { plan.end } else { plan.cut(done + 1).angles }
   claim next[joint].is_near(here[joint], step + 1e-7)
 
-  from = move.from.angles[joint]
-  to = move.to.angles[joint]
+  from = plan.start[joint]
+  to = plan.end[joint]
   prove whole.fits(parts, step)
   if step <= 1e7 {
     stride_fits(whole.from.angles[joint], whole.to.angles[joint], from, to, parts, step)
