@@ -5,7 +5,7 @@ import tasks
 import ./arm { Arm, RebuildFailed, is_within_limits }
 import ./history { Pose, has_findings, open_run, stretch_count, unjudged_count }
 import ./manipulability { Angles }
-import ./moves { Cut, Move, Plan, Step, Stepping }
+import ./moves { Cut, Move, Plan, Stepping }
 import ./report
 import ./states { JointState, Place }
 import ./stretches { FlaggedPose, Stretch, Tracker }
@@ -195,7 +195,7 @@ fn Monitor.read_line(
 
   claim if succeeds and states.parse(number, line) returns :state(state) {
     last Monitor.judge(_, place, angles) returned _
-      and place == state.place()
+      and place == Place { line: number, time: state.time.written }
       and identical(angles, state.angles)
   }
 
@@ -265,15 +265,10 @@ fn Monitor.move_to(
     and is_within_limits(old arm.geometry, to.angles)
   claim Monitor.judge_move.calls.size == if has_move { 1 } else { 0 }
 
-  // It's the move as written, or its short way if the logger wraps.
   claim before Monitor.judge_move(_, move, _, _, used) {
-    identical(used, stepping.step)
+    identical(used, stepping)
       and old @move_start is some(start)
-      and if stepping.wraps {
-        identical(move, Move { from: start, to }.short_way(old arm.geometry))
-      } else {
-        identical(move, Move { from: start, to })
-      }
+      and identical(move, Move { from: start, to })
   }
 
   claim never uses Monitor.record except [Monitor.judge_move]
@@ -281,17 +276,21 @@ fn Monitor.move_to(
 
   from = replace(edit @move_start, some(to)) else return
   if arm.allows(from.angles) and arm.allows(to.angles) {
-    var move = Move { from, to }
-    if stepping.wraps { move = move.short_way(arm.geometry) }
-    @judge_move(move, edit arm, threshold, stepping.step)
+    @judge_move(Move { from, to }, edit arm, threshold, stepping)
   }
 }
 
 // Judges the poses between two states.
-fn Monitor.judge_move(edit self, move: Move, edit arm: Arm, threshold: Threshold, step: Step) {
+fn Monitor.judge_move(
+  edit self,
+  move: Move,
+  edit arm: Arm,
+  threshold: Threshold,
+  stepping: Stepping,
+) {
   // No pose on a move is outside the limits, and it never passes if the arm can't make it.
   claim before Monitor.judge(_, _, angles, _, _) { is_within_limits(old arm.geometry, angles) }
-  claim if succeeds and is_all_clear() { move.is_possible(old arm.geometry) }
+  claim if succeeds and is_all_clear() { move.is_possible(stepping.wraps, old arm.geometry) }
 
   // Every cut is judged, once and in order, and nothing else is.
   claim before Monitor.judge(_, place, angles, _, _) {
@@ -302,12 +301,12 @@ fn Monitor.judge_move(edit self, move: Move, edit arm: Arm, threshold: Threshold
 
   claim before Plan.cut(used, done) {
     done == Plan.cut.calls.size + 1
-      and move.plan(step, old arm.geometry) returns plan
+      and move.plan(stepping, old arm.geometry) returns plan
       and identical(plan, used)
   }
 
   claim if succeeds {
-    if move.plan(step, old arm.geometry) returns plan {
+    if move.plan(stepping, old arm.geometry) returns plan {
       Monitor.judge.calls.size == plan.parts - 1 and Monitor.record.calls.size == plan.parts - 1
     } else {
       Monitor.judge never called and Monitor.record.calls.size == 1
@@ -343,7 +342,7 @@ fn Monitor.judge_move(edit self, move: Move, edit arm: Arm, threshold: Threshold
   claim if succeeds { Arm.assess never failed }
   claim identical(@move_start, old @move_start) and identical(arm.geometry, old arm.geometry)
 
-  plan = move.plan(step, arm.geometry) catch obstacle {
+  plan = move.plan(stepping, arm.geometry) catch obstacle {
     return @record(move.to.place(), :unjudged(:bad_move(move.from.place(), obstacle)))
   }
 

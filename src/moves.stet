@@ -1,9 +1,11 @@
 // The motion from one joint state to the next, and the poses that it's cut into.
 
+import arrays
 import ./interpolation { Parts, interpolate, is_between, is_steady, max_parts }
-import ./manipulability { Angles, Geometry, Joint, joint_count }
+import ./manipulability { Angles, Geometry, joint_count }
 import ./states { JointState, Place }
 import ./times { Span }
+import ./ways { Ends, Way, rounding_allowance }
 
 part proofs/moves
 
@@ -12,8 +14,6 @@ pub type Step = F64 where it >= 0.01, "must be 0.01 or more"
 
 // How moves are judged. If the logger wraps its angles, each joint goes the short way round.
 pub data Stepping { step: Step, wraps: Bool }
-
-const rounding_allowance = 1e-9
 
 // Why a move can't be judged. Joints are numbered from 1.
 pub type Obstacle = time_goes_back | too_long | passes_limit(joint: Int)
@@ -43,133 +43,55 @@ pub data Plan {
 // A pose between two states.
 pub data Cut { place: Place, angles: Angles }
 
-// The same move, with each joint going the short way round. Its ends are the same poses, but their
-// angles may be whole turns from those that were written.
-pub fn Move.short_way(self, geometry: Geometry) -> Move {
-  claim result.from.line == @from.line and identical(result.from.time, @from.time)
-  claim result.to.line == @to.line and identical(result.to.time, @to.time)
+type Ways = [Way; joint_count]
+
+// The way that each joint takes.
+fn Move.choose_ways(self, wraps: Bool, geometry: Geometry) -> Ways {
   claim every i in 0..6 {
-    goes_short_way(@from.angles[i], @to.angles[i], result.from.angles[i], result.to.angles[i])
+    identical(result[i], ways.choose(geometry.joints[i], @from.angles[i], @to.angles[i], wraps))
   }
 
-  // A move in which no angle jumps is left just as it is.
-  claim if every i in 0..6 { (@to.angles[i] - @from.angles[i]).abs() <= 180.0 } {
-    identical(result, self)
-  }
-
-  var move = copy self
-  for i, joint in geometry.joints {
-    (move.from.angles[i], move.to.angles[i]) = short_ends(joint, @from.angles[i], @to.angles[i])
-  }
-
-  move
-}
-
-// Whether a joint that's logged at `from` and `to` takes the short way by going from `start` to
-// `end`.
-spec fn goes_short_way(from: F64, to: F64, start: F64, end: F64) -> Bool {
-  if (to - from).abs() <= 180.000000001 { return identical(start, from) and identical(end, to) }
-
-  (identical(start, from) or identical(start, from + 360.0) or identical(start, from - 360.0))
-    and identical(end, start + short_turn(to - from))
-}
-
-// Where one joint starts and ends, if it goes the short way.
-fn short_ends(joint: Joint, from: F64, to: F64) -> (F64, F64) {
-  claim goes_short_way(from, to, result.0, result.1)
-
-  // No sweep is left. Rounding grows with the angles, so this is for those up to a million degrees.
-  claim if from.abs() <= 1e6 and to.abs() <= 1e6 { (result.1 - result.0).abs() <= 180.00000001 }
-
-  if is_short(to - from) { return (from, to) }
-
-  // The logger doesn't say which turn the joint was on. If limits of 360 rule out 355 to 365, it
-  // went from -5 to 5.
-  turn = short_turn(to - from)
-  other = if to > from { from + 360.0 } else { from - 360.0 }
-  start = if not has_room(joint, from, turn) and has_room(joint, other, turn) {
-    other
-  } else {
-    from
-  }
-
-  (start, start + turn)
-}
-
-fn has_room(joint: Joint, start: F64, turn: F64) -> Bool {
-  held_to_limits(joint, start) is not none and held_to_limits(joint, start + turn) is not none
-}
-
-// An angle that rounding has put just past a limit is at that limit. One that's further gives none.
-fn held_to_limits(joint: Joint, angle: F64) -> F64? {
-  claim (result is not none) == is_reachable(joint, angle)
-
-  held = angle.clamp(joint.low, joint.high)
-  if held == angle or held.is_near(angle, rounding_allowance) { held } else { none }
-}
-
-fn is_short(turn: F64) -> Bool { turn.abs() <= 180.0 + rounding_allowance }
-
-// Takes away as few whole turns as leave a short one.
-fn short_turn(difference: F64) -> F64 {
-  // The remainder is exact, and has the difference's sign, so a half turn keeps its direction.
-  spec remainder = difference % 360.0
-  claim if difference.abs() <= 2e6 {
-    result.abs() <= 180.000000001
-      and if remainder.abs() <= 180.000000001 {
-        result == remainder
-      } else {
-        result == remainder - 360.0 or result == remainder + 360.0
-      }
-  }
-
-  rest = difference % 360.0
-  if is_short(rest) { rest } else if rest > 0.0 { rest - 360.0 } else { rest + 360.0 }
-}
-
-// Whether a joint's angle is inside its limits, or at most a billionth of a degree past them.
-spec fn is_reachable(joint: Joint, angle: F64) -> Bool {
-  joint.low <= angle <= joint.high
-    or joint.low.is_near(angle, 0.000000001)
-    or joint.high.is_near(angle, 0.000000001)
-}
-
-// Whether this joint stays inside its limits all through the move.
-spec fn Move.has_room_for(self, joint: Int, geometry: Geometry) -> Bool {
-  0 <= joint < 6
-    and is_reachable(geometry.joints[joint], @from.angles[joint])
-    and is_reachable(geometry.joints[joint], @to.angles[joint])
+  arrays.filled_by(i => ways.choose(geometry.joints[i], @from.angles[i], @to.angles[i], wraps))
 }
 
 // Whether the arm can make the move without any joint passing a limit.
-pub spec fn Move.is_possible(self, geometry: Geometry) -> Bool {
-  every i in 0..6 { @has_room_for(i, geometry) }
+pub spec fn Move.is_possible(self, wraps: Bool, geometry: Geometry) -> Bool {
+  every way in @choose_ways(wraps, geometry) { way.ends is not none }
 }
 
 // Fails if the move can't be judged.
-pub fn Move.plan(self, step: Step, geometry: Geometry) -> Plan {
+pub fn Move.plan(self, stepping: Stepping, geometry: Geometry) -> Plan {
+  spec taken = @choose_ways(stepping.wraps, geometry)
+  spec step = stepping.step
+
   // A move whose parts can't be counted fails for that reason. Any other only fails if it isn't
   // possible, and then the first joint that passes a limit is named.
-  claim if @count_parts(step) returns parts {
-    if @is_possible(geometry) {
+  claim if @count_parts(taken, step) returns parts {
+    if @is_possible(stepping.wraps, geometry) {
       succeeds and result.parts == parts
     } else {
       any i in 0..6 {
         fails Obstacle.passes_limit(joint)
           and joint == i + 1
-          and not @has_room_for(i, geometry)
-          and every j in 0..i { @has_room_for(j, geometry) }
+          and taken[i].ends is none
+          and every j in 0..i { taken[j].ends is not none }
       }
     }
   } else {
     fails
-      and (fails Obstacle.time_goes_back) == (@count_parts(step) fails Obstacle.time_goes_back)
-      and (fails Obstacle.too_long) == (@count_parts(step) fails Obstacle.too_long)
+      and (fails Obstacle.time_goes_back)
+        == (@count_parts(taken, step) fails Obstacle.time_goes_back)
+      and (fails Obstacle.too_long) == (@count_parts(taken, step) fails Obstacle.too_long)
   }
 
-  // Its ends are inside the limits. Only one that was outside is changed, by a billionth at most.
+  // Each joint starts and ends where its way does, which is inside its limits.
   claim if succeeds {
-    is_held(result.start, @from.angles, geometry) and is_held(result.end, @to.angles, geometry)
+    every i in 0..6 {
+      joint = geometry.joints[i]
+      identical(taken[i].ends, some(Ends { start: result.start[i], end: result.end[i] }))
+        and joint.low <= result.start[i] <= joint.high
+        and joint.low <= result.end[i] <= joint.high
+    }
   }
 
   claim if succeeds {
@@ -178,48 +100,38 @@ pub fn Move.plan(self, step: Step, geometry: Geometry) -> Plan {
       and identical(result.times, Span(@from.time, @to.time))
   }
 
-  parts = @count_parts(step)
+  chosen = @choose_ways(stepping.wraps, geometry)
+  parts = @count_parts(chosen, stepping.step)
   var start = @from.angles, end = @to.angles
-  for i, joint in geometry.joints {
-    start[i] = held_to_limits(joint, @from.angles[i]) else fail Obstacle.passes_limit(i + 1)
-    end[i] = held_to_limits(joint, @to.angles[i]) else fail Obstacle.passes_limit(i + 1)
+  for i, way in chosen {
+    ends = way.ends else fail Obstacle.passes_limit(i + 1)
+    (start[i], end[i]) = (ends.start, ends.end)
   }
 
   times = Span(@from.time, @to.time)
   Plan { earlier_line: @from.line, later_line: @to.line, times, start, end, parts }
 }
 
-spec fn is_held(held: Angles, end: Angles, geometry: Geometry) -> Bool {
-  every i in 0..6 {
-    joint = geometry.joints[i]
-    (angle, was) = (held[i], end[i])
-    joint.low <= angle <= joint.high
-      and (angle == was
-        or (not (joint.low <= was <= joint.high) and angle.is_near(was, 0.000000001)))
-  }
-}
-
 // Whether, in each of so many parts, no joint turns more than the step and a billionth of a degree.
-spec fn Move.fits(self, parts: Int, step: Step) -> Bool {
-  every i in 0..6 {
-    (@to.angles[i] - @from.angles[i]).abs() / (step + 0.000000001) <= F64(parts)
-  }
+spec fn keeps_to_step(chosen: Ways, parts: Int, step: Step) -> Bool {
+  every i in 0..6 { chosen[i].turn.abs() / (step + 0.000000001) <= F64(parts) }
 }
 
 // The fewest equal parts in which no joint turns more than the step.
-fn Move.count_parts(self, step: Step) -> Parts {
+fn Move.count_parts(self, chosen: Ways, step: Step) -> Parts {
   spec goes_back = @to.time.seconds < @from.time.seconds
   claim if succeeds {
-    @fits(result, step) and (result == 1 or not @fits(result - 1, step))
+    keeps_to_step(chosen, result, step)
+      and (result == 1 or not keeps_to_step(chosen, result - 1, step))
   }
 
-  claim (fails Obstacle.time_goes_back) == (goes_back and not @fits(1, step))
-  claim (fails Obstacle.too_long) == (not goes_back and not @fits(100_000, step))
+  claim (fails Obstacle.time_goes_back) == (goes_back and not keeps_to_step(chosen, 1, step))
+  claim (fails Obstacle.too_long) == (not goes_back and not keeps_to_step(chosen, 100_000, step))
 
   // How many steps each joint's turn comes to.
   var steps = [0.0; joint_count]
   for i in 0..joint_count {
-    steps[i] = (@to.angles[i] - @from.angles[i]).abs() / (step + rounding_allowance)
+    steps[i] = chosen[i].turn.abs() / (step + rounding_allowance)
   }
 
   if steps.all(count => count <= 1.0) { return 1 }

@@ -5,11 +5,7 @@ import ./times { Time }
 
 pub data JointState { line: Int, time: Time, angles: Angles }
 
-pub fn JointState.place(self) -> Place {
-  claim result == Place { line: @line, time: @time.written }
-
-  Place { line: @line, time: @time.written }
-}
+pub fn JointState.place(self) -> Place { Place { line: @line, time: @time.written } }
 
 // Where a pose is in the stream. One that lies between two states has the later state's line, and
 // the earlier one's too.

@@ -5,16 +5,17 @@ part of moves
 // From one pose of a move to the next, both states included, no joint turns more than the step, but
 // for rounding. Rounding grows with the angles, so this is for those up to a million degrees.
 pub proof fn leaves_no_gap(
-  whole: Move,
-  step: Step,
+  move: Move,
+  stepping: Stepping,
   geometry: Geometry,
   plan: Plan,
   done: Int,
   joint: Int,
 ) {
   spec parts = plan.parts
+  spec step = stepping.step
 
-  require whole.plan(step, geometry) returns made and identical(made, plan)
+  require move.plan(stepping, geometry) returns made and identical(made, plan)
   require 0 <= done < parts, 0 <= joint < 6
   require plan.start[joint].abs() <= 1e6, plan.end[joint].abs() <= 1e6
 
@@ -24,9 +25,10 @@ pub proof fn leaves_no_gap(
 
   from = plan.start[joint]
   to = plan.end[joint]
-  prove whole.fits(parts, step)
+  chosen = move.choose_ways(stepping.wraps, geometry)
+  prove keeps_to_step(chosen, parts, step)
   if step <= 1e7 {
-    stride_fits(whole.from.angles[joint], whole.to.angles[joint], from, to, parts, step)
+    stride_keeps_to_step(chosen[joint].turn, from, to, parts, step)
   }
 
   ends_are_steady(from, to, parts)
@@ -38,16 +40,16 @@ proof fn ends_are_steady(from: F64, to: F64, parts: Parts) {
   claim is_steady(from, from, to, 0, parts) and is_steady(to, from, to, parts, parts)
 }
 
-// The parts are counted from `start` to `end`, before those are held to the limits.
-proof fn stride_fits(start: F64, end: F64, from: F64, to: F64, parts: Parts, step: Step) {
+// The parts are counted from the turn, which is taken before the ends are snapped to the limits.
+proof fn stride_keeps_to_step(turn: F64, from: F64, to: F64, parts: Parts, step: Step) {
   require from.abs() <= 1e6, to.abs() <= 1e6, step <= 1e7
-  require from.is_near(start, 0.000000001), to.is_near(end, 0.000000001)
-  require (end - start).abs() / (step + 0.000000001) <= F64(parts)
+  require (to - from).is_near(turn, 3e-9)
+  require turn.abs() / (step + 0.000000001) <= F64(parts)
   claim ((to - from) / F64(parts)).abs() <= step + 2e-8
 
-  prove start.abs() <= 2e6 and end.abs() <= 2e6
-  prove ((end - start) / F64(parts)).abs() <= step + 1.2e-8
-  prove ((to - from) / F64(parts)).is_near((end - start) / F64(parts), 4e-9)
+  prove turn.abs() <= 4e6
+  prove (turn / F64(parts)).abs() <= step + 1.2e-8
+  prove ((to - from) / F64(parts)).is_near(turn / F64(parts), 4e-9)
 }
 
 proof fn steady_values_are_near(
