@@ -77,7 +77,7 @@ pub fn follow(
 
   // Only a recorded state is ever reported as outside limits, and never a pose between two.
   claim before Monitor.record(_, place, verdict) {
-    if verdict is :unjudged(:outside_limits(_)) { place.earlier_line is none }
+    if verdict is :unjudged(:outside_limits(_)) { place is :state(_, _) }
   }
 
   // The lines are all read by one loop.
@@ -195,7 +195,7 @@ fn Monitor.read_line(
 
   claim if succeeds and states.parse(number, line) returns :state(state) {
     last Monitor.judge(_, place, angles) returned _
-      and place == Place { line: number, time: state.time.written }
+      and place == Place.state(number, state.time.written)
       and identical(angles, state.angles)
   }
 
@@ -226,7 +226,7 @@ fn Monitor.read_line(
 
   claim before Monitor.record(_, place, verdict) {
     states.parse(number, line) returns :state(_)
-      or (place.line == number and verdict is :unjudged(:unreadable(_)))
+      or (place == Place.unreadable_line(number) and verdict is :unjudged(:unreadable(_)))
   }
 
   claim @totals.poses == old @totals.poses + Monitor.record.calls.size
@@ -238,7 +238,7 @@ fn Monitor.read_line(
 
   parsed = states.parse(number, line) catch problem {
     @move_start = none
-    return @record(Place { line: number, time: "" }, :unjudged(:unreadable(problem)))
+    return @record(:unreadable_line(number), :unjudged(:unreadable(problem)))
   }
 
   match parsed {

@@ -18,16 +18,6 @@ pub data Stepping { step: Step, wraps: Bool }
 // Why a move can't be judged. Joints are numbered from 1.
 pub type Obstacle = time_goes_back | too_long | passes_limit(joint: Int)
 
-pub Obstacle is Shown {
-  fn text(self) -> Text {
-    match self {
-      :time_goes_back => "the time goes back"
-      :too_long => "it's too long"
-      :passes_limit(joint) => "joint {joint}'s short way passes its limit"
-    }
-  }
-}
-
 pub data Move { from: JointState, to: JointState }
 
 // A move that can be judged, and how many parts to cut it into.
@@ -161,7 +151,9 @@ fn round_up(count: F64) -> Int {
 pub fn Plan.cut(self, done: Int) -> Cut {
   require 0 < done < @parts
 
-  claim result.place.earlier_line == @earlier_line and result.place.line == @later_line
+  claim result.place is :cut(earlier, later, _)
+    and earlier == @earlier_line
+    and later == @later_line
   claim every i in 0..joint_count {
     identical(result.angles[i], interpolate(@start[i], @end[i], done, @parts))
   }
@@ -172,6 +164,5 @@ pub fn Plan.cut(self, done: Int) -> Cut {
   var angles: Angles = [0.0; joint_count]
   for i in 0..joint_count { angles[i] = interpolate(@start[i], @end[i], done, @parts) }
 
-  time = @times.text_at(done, @parts)
-  Cut { place: Place { line: @later_line, time, earlier_line: @earlier_line }, angles }
+  Cut { place: :cut(@earlier_line, @later_line, @times.text_at(done, @parts)), angles }
 }

@@ -58,10 +58,8 @@ test "a time that goes back only matters to a move that needs a cut, however lon
 test "the angles and the time change steadily, and aren't wrapped" {
   move = move_between([170.0, 0.0, 1.0, 180.0, -8.0, 4.0], [-170.0, 4.0, 1.0, 180.0, 0.0, -4.0])
   plan = plan_as_written(move, 85.0)
-  expect plan.cut(1) == Cut {
-    place: Place { line: 7, time: "0.250", earlier_line: 3 },
-    angles: [85.0, 1.0, 1.0, 180.0, -6.0, 2.0],
-  }
+  expect plan.cut(1)
+    == Cut { place: :cut(3, 7, "0.250"), angles: [85.0, 1.0, 1.0, 180.0, -6.0, 2.0] }
 
   expect plan.cut(2).angles == [0.0, 2.0, 1.0, 180.0, -4.0, 0.0]
 }

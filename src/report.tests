@@ -1,6 +1,6 @@
 import ./stretches { FlaggedPose }
 
-const place = Place { line: 4, time: "0.25" }
+const place = Place.state(4, "0.25")
 
 test "each reason for not judging a pose has its own words" {
   expect unjudged_line(place, :library_crashed)
@@ -10,16 +10,16 @@ test "each reason for not judging a pose has its own words" {
   expect unjudged_line(place, :outside_limits([
     Breach { joint: 2, angle: 9.5, low: -1.0, high: 9.0 },
   ])) == "outside limits: 0.25 s (line 4), joint 2 is at 9.5 (limits -1 to 9)"
-  expect unjudged_line(place, :unreadable(:wrong_field_count(3)))
+  expect unjudged_line(:unreadable_line(4), :unreadable(:wrong_field_count(3)))
     == "unreadable: line 4, expected 7 fields, but found 3"
-  expect unjudged_line(place, :unreadable(:bad_time))
+  expect unjudged_line(:unreadable_line(4), :unreadable(:bad_time))
     == "unreadable: line 4, the time isn't a number"
-  expect unjudged_line(place, :unreadable(:bad_angle(5)))
+  expect unjudged_line(:unreadable_line(4), :unreadable(:bad_angle(5)))
     == "unreadable: line 4, joint 5's angle isn't a number"
 }
 
 fn flagged(line: Int, time: Str, value: F64) -> FlaggedPose {
-  FlaggedPose { place: Place { line, time }, value }
+  FlaggedPose { place: :state(line, time), value }
 }
 
 test "a stretch's line has its start, its end and its worst pose" {
@@ -37,7 +37,7 @@ test "a stretch's line has its start, its end and its worst pose" {
 }
 
 test "a pose between two states is named by both of their lines" {
-  between = Place { line: 4, time: "0.045", earlier_line: 3 }
+  between = Place.cut(3, 4, "0.045")
   name = "0.045 s (between lines 3 and 4)"
   pose = FlaggedPose { place: between, value: 0.01 }
   expect stretch_line(Stretch { start: pose, end: pose, worst: pose, unjudged: 0 })
@@ -48,7 +48,7 @@ test "a pose between two states is named by both of their lines" {
 }
 
 test "a move that isn't judged is named by both of its states" {
-  from = Place { line: 3, time: "0.50" }
+  from = Place.state(3, "0.50")
   expect unjudged_line(place, :bad_move(from, :time_goes_back))
     == "move not judged: from 0.50 s (line 3) to 0.25 s (line 4), the time goes back"
   expect unjudged_line(place, :bad_move(from, :too_long))

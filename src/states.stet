@@ -5,26 +5,18 @@ import ./times { Time }
 
 pub data JointState { line: Int, time: Time, angles: Angles }
 
-pub fn JointState.place(self) -> Place { Place { line: @line, time: @time.written } }
+pub fn JointState.place(self) -> Place { :state(@line, @time.written) }
 
-// Where a pose is in the stream. One that lies between two states has the later state's line, and
-// the earlier one's too.
-pub data Place { line: Int, time: Text, earlier_line: Int? = none }
+// Where a pose is in the stream.
+pub type Place =
+  | state(line: Int, time: Text)
+  | cut(earlier_line: Int, later_line: Int, time: Text)
+  | unreadable_line(line: Int)
 
 // A comment counts as blank.
 pub type Line = state(JointState) | heading | blank
 
 pub type Unreadable = wrong_field_count(Size) | bad_time | bad_angle(joint: Int)
-
-pub Unreadable is Shown {
-  fn text(self) -> Text {
-    match self {
-      :wrong_field_count(count) => "expected 7 fields, but found {count}"
-      :bad_time => "the time isn't a number"
-      :bad_angle(joint) => "joint {joint}'s angle isn't a number"
-    }
-  }
-}
 
 pub fn parse(number: Int, line: [u8]) -> Line {
   spec written = (if line.starts_with("\u{feff}") { line[3..] } else { line }).trim()

@@ -10,17 +10,22 @@ table Pose | value: F64? {
 // A stretch's start, end and worst pose by position, and the number of unjudged poses inside it.
 type Outline = (Int, Int, Int, Int)
 
+fn FlaggedPose.line(self) -> Int {
+  :state(line, _) = @place else panic("every pose here is a state")
+  line
+}
+
 fn track(poses: [Pose]) -> List<Outline> {
   var tracker = Tracker.new(), found = List<Stretch>()
   for line, pose in poses {
     var verdict: Verdict = if pose is :clear { :clear } else { :unjudged(:unreadable(:bad_time)) }
     if pose.value is some(value) { verdict = :flagged(value) }
-    if tracker.observe(Place { line, time: "" }, verdict) is some(stretch) { found.push(stretch) }
+    if tracker.observe(:state(line, "0"), verdict) is some(stretch) { found.push(stretch) }
   }
 
   if tracker.finish() is some(stretch) { found.push(stretch) }
   expect tracker.finish() is none
-  found.map(s => (s.start.place.line, s.end.place.line, s.worst.place.line, Int(s.unjudged)))
+  found.map(s => (s.start.line(), s.end.line(), s.worst.line(), Int(s.unjudged)))
 }
 
 test "a stretch spans poses that weren't judged, but never starts or ends on one" {
