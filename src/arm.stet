@@ -111,8 +111,11 @@ pub fn Arm.assess(edit self, angles: Angles, threshold: Threshold) -> Verdict {
   }
 }
 
+// Enough to take a joint off the half turn that crashes the library.
+const degrees_moved = 0.000001
+
 fn moved(take angles: Angles) -> Angles {
-  for edit angle in angles { angle += 0.000001 }
+  for edit angle in angles { angle += degrees_moved }
   angles
 }
 

@@ -57,7 +57,7 @@ pub fn parse(number: Int, line: [u8]) -> Line {
 
   time = fields[0].trim().utf8() else fail Unreadable.bad_time
   seconds = time.to_float() else {
-    if is_heading(content, fields) { return :heading }
+    if is_heading(fields) { return :heading }
     fail Unreadable.bad_time
   }
 
@@ -90,17 +90,16 @@ fn is_spreadsheet_error(field: [u8]) -> Bool {
 
 // A heading is skipped in silence, so a state whose time is garbled mustn't pass for one, and nor
 // must a lost sample, such as "timeout,nan,nan,nan,nan,nan,nan".
-fn is_heading(content: [u8], fields: [[u8]]) -> Bool {
+fn is_heading(fields: [[u8]]) -> Bool {
   require fields.size == 1 + joint_count
 
   claim if result {
-    content.starts_with_no_case_ascii("time")
-      and is_time_name(fields[0])
+    is_time_name(fields[0])
       and (every i in 1..fields.size { fields[i].trim().to_float() is none }
         or every i in 1..fields.size { fields[i].trim() == [u8('0' + i)] })
   }
 
-  if not content.starts_with_no_case_ascii("time") or not is_time_name(fields[0]) { return false }
+  if not is_time_name(fields[0]) { return false }
 
   if every i in 1..fields.size { fields[i].trim() == [u8('0' + i)] } { return true }
 
@@ -113,9 +112,14 @@ fn is_heading(content: [u8], fields: [[u8]]) -> Bool {
 const separators = ascii_set(" \t_/()[]")
 const time_units: List<Text> = ["", "s", "sec", "secs", "seconds", "ms", "us", "ns"]
 
-// Accepts "time" or "timestamp" and perhaps a unit, as in "Time (s)" or "time_stamp_ms".
+// Accepts "time" or "timestamp" and perhaps a unit, as in "Time (s)" or "time_stamp_ms". Separators
+// are only ignored after "time", so "(time)" is refused.
 fn is_time_name(field: [u8]) -> Bool {
-  name = field.lower_ascii().filter(byte => not separators.has(byte))
-  unit = name.strip_prefix("timestamp") else name.strip_prefix("time") else return false
+  claim if result { field.starts_with_no_case_ascii("time") }
+
+  if not field.starts_with_no_case_ascii("time") { return false }
+
+  rest = field["time".size..].lower_ascii().filter(byte => not separators.has(byte))
+  unit = rest.strip_prefix("stamp") else rest
   time_units.any(known => known.bytes == unit)
 }

@@ -80,6 +80,9 @@ pub spec fn is_borderline(values: SingularValues, reach: Reach, threshold: Thres
   -0.000001 <= values[5] / reach - threshold <= 0.000001
 }
 
+// How much a scaled value is taken to change, at most, when its pose is moved.
+const borderline_margin = 0.000001
+
 // Judges a pose by the values at its moved angles. They're a hair off its own, so they can't settle
 // it if they're that near the threshold.
 pub fn judge_moved(values: SingularValues, reach: Reach, threshold: Threshold) -> Verdict {
@@ -95,7 +98,7 @@ pub fn judge_moved(values: SingularValues, reach: Reach, threshold: Threshold) -
   // An arm that has lost a direction of motion is never called clear, whatever the threshold.
   claim if values.any(value => value == 0.0) { result is not :clear }
 
-  if (values[joint_count - 1] / reach).is_near(threshold, 0.000001) {
+  if (values[joint_count - 1] / reach).is_near(threshold, borderline_margin) {
     return :unjudged(:library_crashed)
   }
 
