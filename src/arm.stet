@@ -5,6 +5,7 @@ import reopen
 import runtime
 import tasks
 import ./manipulability { Angles, Geometry, Manipulability, Model, SingularValues, joint_count }
+import ./reviews { Stop }
 import ./verdicts { Threshold, Verdict }
 
 pub type Arm {
@@ -13,8 +14,6 @@ pub type Arm {
   // Whether each joint has been at a half turn in a pose that crashed the library.
   has_crashed: [Bool; joint_count] = [false; joint_count],
 }
-
-pub data RebuildFailed {}
 
 pub fn Arm.load(file: grants.Readable) -> Arm {
   // The model is built from the same file as the limits and the reach, and is held to them.
@@ -47,7 +46,7 @@ spec fn is_moved(asked: Angles, own: Angles) -> Bool {
   every i in 0..joint_count { identical(asked[i], own[i] + 0.000001) }
 }
 
-// Fails with RebuildFailed if the pose crashed the library, and the model couldn't be rebuilt.
+// Fails with :rebuild_failed if the pose crashed the library, and the model couldn't be rebuilt.
 pub fn Arm.assess(edit self, angles: Angles, threshold: Threshold) -> Verdict {
   // A state outside its limits is reported as such, and never reaches the library.
   claim if succeeds {
@@ -188,7 +187,7 @@ fn Arm.ask_library(self, angles: Angles) -> SingularValues {
 
 // A crash and an answer that breaks a guarded claim both arrive as panics.
 fn is_crash(stop: tasks.StopReport) -> Bool {
-  if stop.reason is not :panic { fail stop }
+  if stop.reason is not :panic { fail Stop.task_stopped(stop) }
   details = runtime.last_stop() else panic("a stopped call has details")
   details.kind != "Ensures"
 }
@@ -199,7 +198,7 @@ fn Arm.rebuild(self) {
   claim if succeeds { Manipulability.touch returned _ }
 
   tasks.isolated(() => @model.touch()) catch stop {
-    if stop.reason is :panic { fail RebuildFailed {} }
-    fail stop
+    if stop.reason is :panic { fail Stop.rebuild_failed }
+    fail Stop.task_stopped(stop)
   }
 }

@@ -7,9 +7,10 @@ import sockets
 import system
 import ./arm { Arm }
 import ./manipulability { Manipulability }
-import ./monitor { Review, Stop }
+import ./monitor
 import ./moves { Step, Stepping }
 import ./report
+import ./reviews { Outcome, Review, Stop, Totals }
 import ./stretches { Stretch }
 import ./verdicts { Threshold }
 
@@ -38,37 +39,6 @@ Options is cli.Cli {
 
 fn Options.stepping(self) -> Stepping? { Stepping { step: try @step, wraps: @wrap } }
 
-table Outcome | exit_code: u8 {
-  all_clear   | 0
-  findings    | 1
-  incomplete  | 2
-}
-
-fn give_up(message: Str) -> Outcome {
-  Log.line("singularity-monitor: {system.unquoted_line(message)}")
-  :incomplete
-}
-
-fn summarize(review: Review) -> Outcome {
-  spec counted = review.totals
-
-  // Only a whole stream that has poses, all of them judged and none in a stretch, passes.
-  claim (result is :all_clear)
-    == (counted.poses > 0 and review.stop is none and counted.unjudged + counted.stretches == 0)
-
-  // A whole stream that has poses always gets a verdict.
-  claim (result is :incomplete) == (counted.poses == 0 or review.stop is not none)
-
-  totals = review.totals
-  if totals.poses == 0 { return give_up("the stream has no joint states") }
-
-  Log.line(
-    "poses: {totals.poses}, not judged: {totals.unjudged}, flagged stretches: {totals.stretches}"
-  )
-  if review.stop is not none { return :incomplete }
-  if totals.unjudged == 0 and totals.stretches == 0 { :all_clear } else { :findings }
-}
-
 // Only a whole stream that's all clear exits with 0, and only a whole one that isn't exits with 1.
 spec fn is_earned(exit_code: u8) -> Bool {
   match exit_code {
@@ -90,11 +60,23 @@ fn watch(edit arm: Arm, options: Options) -> Review {
 
 fn Options.explain(self, stop: Stop) -> Text {
   match stop {
-    :io_failed(problem) => "{problem.unquoted()}"
+    :io_failed(problem) | :stretch_lost(_, problem) => "{problem.unquoted()}"
     :rebuild_failed => "stopped early: the same model couldn't be rebuilt from {@geometry.text()}"
-    :interrupted => "stopped early: interrupted"
     :task_stopped(details) => "stopped early: {details}"
+    :interrupted => panic("only a signal interrupts a review, and then no reason is given")
   }
+}
+
+fn complain(message: Str) {
+  Log.line("singularity-monitor: {system.unquoted_line(message)}")
+}
+
+fn tell_totals(totals: Totals) {
+  if totals.poses == 0 { return complain("the stream has no joint states") }
+
+  Log.line(
+    "poses: {totals.poses}, not judged: {totals.unjudged}, flagged stretches: {totals.stretches}"
+  )
 }
 
 // This doesn't use Log.line, which would cut the line short if its times are long.
@@ -111,14 +93,15 @@ fn run(options: Options) -> Outcome {
 
   // After a signal, standard error gets the open stretch and the totals, whatever else went wrong.
   claim Signals.exit_with_signal never called or any watch returned review {
-    any summarize(told) returned _ { identical(told, review) }
-      and if review.open_stretch is some(stretch) {
+    any tell_totals(told) returned _ { told == review.totals }
+      and if review.stretch_to_repeat() is some(stretch) {
         any tell_still_open(told) returned _ { identical(told, stretch) }
       }
   }
 
   var arm = Arm.load(grants.readable(options.geometry.path())) catch e {
-    return give_up("{options.geometry.text()}: {e.message}")
+    complain("{options.geometry.text()}: {e.message}")
+    return :incomplete
   }
 
   // A live stream often ends with Ctrl-C, and its last stretch still has to be reported. The grace
@@ -129,12 +112,15 @@ fn run(options: Options) -> Outcome {
   // or the end of its input. So only `received` can tell whether there was a signal.
   if received is some(signal) {
     Signals.exit_with_signal(signal)
-    if review.open_stretch is some(stretch) { tell_still_open(stretch) }
+    if review.stretch_to_repeat() is some(stretch) { tell_still_open(stretch) }
+    tell_totals(review.totals)
   } else if review.stop is some(stop) {
-    return give_up(options.explain(stop))
+    complain(options.explain(stop))
+  } else {
+    tell_totals(review.totals)
   }
 
-  summarize(review)
+  review.outcome()
 }
 
 fn main() -> u8 {

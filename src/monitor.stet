@@ -2,28 +2,15 @@
 
 import io
 import tasks
-import ./arm { Arm, RebuildFailed, is_within_limits }
+import ./arm { Arm, is_within_limits }
 import ./history { Pose, has_findings, open_run, stretch_count, unjudged_count }
 import ./manipulability { Angles }
 import ./moves { Cut, Move, Plan, Stepping }
 import ./report
+import ./reviews { Review, Stop, Totals }
 import ./states { JointState, Place }
 import ./stretches { FlaggedPose, Stretch, Tracker }
-import ./verdicts { Threshold, Verdict }
-
-pub data Totals { poses: Size = 0, unjudged: Size = 0, stretches: Size = 0 }
-
-// Why a review is incomplete.
-pub type Stop = io_failed(io.Error) | rebuild_failed | interrupted | task_stopped(tasks.StopReport)
-
-// What a review came to, however it ended.
-pub data Review {
-  totals: Totals = Totals {},
-  open_stretch: Stretch? = none,  // The one that was open at the end, or whose line was lost.
-  stop: Stop? = none,
-}
-
-data Interrupted {}
+import ./verdicts { Reason, Threshold, Verdict }
 
 // Whether the input was read to its end, and all that was found in it was printed.
 pub spec fn is_review_complete() -> Bool {
@@ -44,7 +31,6 @@ type Monitor {
   tracker: Tracker = Tracker.new(),
   totals: Totals = Totals {},
   move_start: JointState? = none,                 // The state that the next move would start from.
-  unprinted: Stretch? = none,                     // One that has ended, but whose line was lost.
   poses: ProofOnly<List<Pose>> = proof_only([]),  // All that have been recorded, in order.
 }
   // The tracker has had every verdict, and has lost none.
@@ -96,14 +82,10 @@ pub fn follow(
   }
 
   var monitor = Monitor {}
-  monitor.read_lines(input, edit arm, threshold, stepping) catch e {
-    // A stream that breaks off mustn't take a warning with it.
-    return monitor.finish(match e {
-      io.Error(problem) => Stop.io_failed(problem)
-      RebuildFailed(_) => Stop.rebuild_failed
-      Interrupted(_) => Stop.interrupted
-      tasks.StopReport(details) => Stop.task_stopped(details)
-    })
+
+  // A stream that breaks off mustn't take a warning with it.
+  monitor.read_lines(input, edit arm, threshold, stepping) catch stop {
+    return monitor.finish(stop)
   }
 
   monitor.finish(none)
@@ -154,7 +136,7 @@ fn Monitor.read_lines(
   }
 
   var number = 0
-  while input.read_line() is some(line) {
+  while next_line(edit input) is some(line) {
     invariant number == io.Reader.read_line.calls.size and number == Monitor.read_line.calls.size
     invariant is_interrupted.calls.size == number + Plan.cut.calls.size
     invariant Monitor.read_line never failed
@@ -169,7 +151,7 @@ fn Monitor.read_lines(
     invariant @totals.poses == old @totals.poses or Arm.assess called or not is_all_clear()
 
     // Reading only notices a signal once it has run out of buffered lines.
-    if is_interrupted() { fail Interrupted {} }
+    if is_interrupted() { fail Stop.interrupted }
 
     number += 1
     @read_line(number, line, edit arm, threshold, stepping)
@@ -350,7 +332,7 @@ fn Monitor.judge_move(
     invariant Plan.cut.calls.size == done - 1 and Monitor.judge.calls.size == done - 1
     invariant Monitor.record.calls.size == done - 1 and is_interrupted.calls.size == done - 1
 
-    if is_interrupted() { fail Interrupted {} }
+    if is_interrupted() { fail Stop.interrupted }
 
     cut = plan.cut(done)
     @judge(cut.place, cut.angles, edit arm, threshold)
@@ -374,7 +356,7 @@ fn Monitor.judge(edit self, place: Place, angles: Angles, edit arm: Arm, thresho
   // However often a pose crashes the library, it's recorded once, even if a rebuild fails. That
   // failure stops the stream.
   claim Monitor.record.calls.size <= 1 and Arm.assess.calls.size <= 1
-  claim not Arm.assess failed RebuildFailed(_) or Monitor.record called
+  claim not Arm.assess failed Stop.rebuild_failed or Monitor.record called
   claim if succeeds {
     Monitor.record called and Arm.assess called and Arm.assess never failed
   }
@@ -384,9 +366,9 @@ fn Monitor.judge(edit self, place: Place, angles: Angles, edit arm: Arm, thresho
     has_findings(@poses) == (has_findings(old @poses) or not is_all_clear())
   }
 
-  verdict = arm.assess(angles, threshold) catch RebuildFailed(failure) {
+  verdict = arm.assess(angles, threshold) catch :rebuild_failed {
     @record(place, :unjudged(:library_crashed))
-    fail failure
+    fail Stop.rebuild_failed
   }
 
   @record(place, verdict)
@@ -405,8 +387,10 @@ fn Monitor.record(edit self, place: Place, verdict: Verdict) {
     }
   }
 
-  // A stretch whose line is lost is kept.
-  claim if fails and verdict is :clear { stretches.summarizes(@unprinted, open_run(old @poses)) }
+  // A stretch whose line is lost is handed on.
+  claim if fails and verdict is :clear {
+    fails Stop.stretch_lost(lost, _) and stretches.summarizes(lost, open_run(old @poses))
+  }
 
   ended = @tracker.observe(place, verdict)
   @poses = proof_only(@poses + [Pose { place, verdict }])
@@ -414,13 +398,8 @@ fn Monitor.record(edit self, place: Place, verdict: Verdict) {
   if verdict is :unjudged(_) { @totals.unjudged += 1 }
   if ended is not none { @totals.stretches += 1 }
 
-  if verdict is :unjudged(reason) { print(report.unjudged_line(place, reason)) }
-  if ended is some(stretch) {
-    print(report.stretch_line(stretch)) catch e {
-      @unprinted = stretch
-      fail e
-    }
-  }
+  if verdict is :unjudged(reason) { print_unjudged(place, reason) }
+  if ended is some(stretch) { print_stretch(stretch) }
 }
 
 // Reports the stretch that's still open.
@@ -429,28 +408,23 @@ fn Monitor.finish(take self, take stop: Stop?) -> Review {
 
   // The review is only complete if nothing stopped it, and that stretch was printed.
   claim if print failed _ {
-    result.stop is some(:io_failed(_))
+    result.stop is some(:stretch_lost(_, _))
   } else {
     identical(result.stop, old stop)
       and any Tracker.finish returned ended { has_reported(ended, run) }
   }
 
   // The review has the stretch even if it couldn't be printed.
-  claim if run.size > 0 {
-    stretches.summarizes(result.open_stretch, run)
-  } else {
-    identical(result.open_stretch, old @unprinted)
-  }
+  claim stretches.summarizes(result.open_stretch, run)
 
   claim result.totals.poses == (old @poses).size
     and result.totals.unjudged == unjudged_count(old @poses)
     and result.totals.stretches == stretch_count(old @poses)
 
-  var review = Review { totals: @totals, open_stretch: @unprinted, stop }
-  if @tracker.finish() is some(stretch) {
+  var review = Review { totals: @totals, open_stretch: @tracker.finish(), stop }
+  if review.open_stretch is some(stretch) {
     review.totals.stretches += 1
-    review.open_stretch = stretch
-    print(report.stretch_line(stretch)) catch e { review.stop = :io_failed(e) }
+    print_stretch(stretch) catch lost { review.stop = lost }
   }
 
   review
@@ -464,6 +438,18 @@ spec fn has_reported(ended: Stretch?, run: [FlaggedPose]) -> Bool {
     } else {
       io.printed() == "".bytes
     }
+}
+
+fn next_line(edit input: io.Reader) -> List<u8>? {
+  input.read_line() catch e { fail Stop.io_failed(e) }
+}
+
+fn print_unjudged(place: Place, reason: Reason) {
+  print(report.unjudged_line(place, reason)) catch e { fail Stop.io_failed(e) }
+}
+
+fn print_stretch(stretch: Stretch) {
+  print(report.stretch_line(stretch)) catch e { fail Stop.stretch_lost(stretch, e) }
 }
 
 // A signal only cancels the task at a wait, so this makes one.
