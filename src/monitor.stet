@@ -1,22 +1,21 @@
-// Follows a stream of joint states, and prints each finding as soon as it's complete.
+// Follows a stream of joint states, and has each pose judged and recorded.
 
 import io
 import tasks
 import ./arm { Arm, is_within_limits }
-import ./history { Pose, has_findings, open_run, stretch_count, unjudged_count }
+import ./findings { Findings }
+import ./history { has_findings }
 import ./manipulability { Angles }
 import ./moves { Cut, Move, Plan, Stepping }
-import ./report
-import ./reviews { Review, Stop, Totals }
+import ./reviews { Review, Stop }
 import ./states { JointState, Place }
-import ./stretches { FlaggedPose, Stretch, Tracker }
-import ./verdicts { Reason, Threshold, Verdict }
+import ./verdicts { Threshold }
 
 // Whether the input was read to its end, and all that was found in it was printed.
 pub spec fn is_review_complete() -> Bool {
   last io.Reader.read_line returned none
     and Monitor.read_line never failed
-    and Monitor.finish returned Review { stop: none, .. }
+    and Findings.finish returned Review { stop: none, .. }
 }
 
 // Whether no line has been unreadable, no move has been refused, and every pose has been judged
@@ -28,17 +27,9 @@ pub spec fn is_all_clear() -> Bool {
 }
 
 type Monitor {
-  tracker: Tracker = Tracker.new(),
-  totals: Totals = Totals {},
-  move_start: JointState? = none,                 // The state that the next move would start from.
-  poses: ProofOnly<List<Pose>> = proof_only([]),  // All that have been recorded, in order.
+  findings: Findings = Findings.new(),
+  move_start: JointState? = none,  // The state that the next move would start from.
 }
-  // The tracker has had every verdict, and has lost none.
-  claim identical(@tracker.unreported, open_run(@poses))
-
-  // The totals count the verdicts. A stretch is only counted once it has ended.
-  claim @totals.poses == @poses.size and @totals.unjudged == unjudged_count(@poses)
-  claim @totals.stretches == stretch_count(@poses) - min(open_run(@poses).size, 1)
 
 // Returns when the input ends, something fails or the task is canceled.
 pub fn follow(
@@ -51,18 +42,18 @@ pub fn follow(
   claim before Monitor.read_line(_, _, _, _, _, used) { identical(used, stepping) }
 
   // However the stream ends, its last stretch is reported, and no stretch is cut short before then.
-  claim Monitor.finish.calls.size == 1
-  claim any Monitor.finish returned review { identical(review, result) }
-  claim before Monitor.record(_, _, _) { not Monitor.finish called }
+  claim Findings.finish.calls.size == 1
+  claim any Findings.finish returned review { identical(review, result) }
+  claim before Findings.record(_, _, _) { not Findings.finish called }
 
   // Every pose comes from a line or the move to it, so a stretch can't be split by a clear one that
   // was made up.
-  claim never uses Monitor.record except [Monitor.read_line]
+  claim never uses Findings.record except [Monitor.read_line]
   claim never uses Arm.assess except [Monitor.judge]
   claim never uses Monitor.read_line except [Monitor.read_lines]
 
   // Only a recorded state is ever reported as outside limits, and never a pose between two.
-  claim before Monitor.record(_, place, verdict) {
+  claim before Findings.record(_, place, verdict) {
     if verdict is :unjudged(:outside_limits(_)) { place is :state(_, _) }
   }
 
@@ -71,8 +62,8 @@ pub fn follow(
   claim Monitor.read_lines.calls.size == 1
 
   // No pose is left out of the totals, and nothing is printed but the findings that they count.
-  claim result.totals.poses == Monitor.record.calls.size
-  claim never uses Stdout except [Monitor.record, Monitor.finish]
+  claim result.totals.poses == Findings.record.calls.size
+  claim never uses Stdout except [Findings.record, Findings.finish]
 
   // No failure is swallowed, and the totals show a finding exactly when there was one.
   claim if result.stop is none {
@@ -85,10 +76,10 @@ pub fn follow(
 
   // A stream that breaks off mustn't take a warning with it.
   monitor.read_lines(input, edit arm, threshold, stepping) catch stop {
-    return monitor.finish(stop)
+    return monitor.findings.finish(stop)
   }
 
-  monitor.finish(none)
+  monitor.findings.finish(none)
 }
 
 fn Monitor.read_lines(
@@ -126,13 +117,13 @@ fn Monitor.read_lines(
       and Monitor.read_line never failed
   }
 
-  claim @totals.poses == old @totals.poses + Monitor.record.calls.size
+  claim @findings.totals.poses == old @findings.totals.poses + Findings.record.calls.size
   claim if succeeds {
-    has_findings(@poses) == (has_findings(old @poses) or not is_all_clear())
+    has_findings(@findings.poses) == (has_findings(old @findings.poses) or not is_all_clear())
   }
 
   claim if succeeds {
-    @totals.poses == old @totals.poses or Arm.assess called or not is_all_clear()
+    @findings.totals.poses == old @findings.totals.poses or Arm.assess called or not is_all_clear()
   }
 
   var number = 0
@@ -146,9 +137,12 @@ fn Monitor.read_lines(
       last Monitor.read_line(left) returned _ and identical(@move_start, left.move_start)
     }
 
-    invariant @totals.poses == old @totals.poses + Monitor.record.calls.size
-    invariant has_findings(@poses) == (has_findings(old @poses) or not is_all_clear())
-    invariant @totals.poses == old @totals.poses or Arm.assess called or not is_all_clear()
+    invariant @findings.totals.poses == old @findings.totals.poses + Findings.record.calls.size
+    invariant has_findings(@findings.poses)
+      == (has_findings(old @findings.poses) or not is_all_clear())
+    invariant @findings.totals.poses == old @findings.totals.poses
+      or Arm.assess called
+      or not is_all_clear()
 
     // Reading only notices a signal once it has run out of buffered lines.
     if is_interrupted() { fail Stop.interrupted }
@@ -169,7 +163,7 @@ fn Monitor.read_line(
   // Besides the move to it, each line that isn't skipped is recorded once, at its own place. A
   // state is judged by its own angles.
   claim if succeeds {
-    Monitor.record.calls.size
+    Findings.record.calls.size
       == Plan.cut.calls.size
         + (if Move.plan failed _ { 1 } else { 0 })
         + (if states.parse(number, line) returns :heading | :blank { 0 } else { 1 })
@@ -188,7 +182,7 @@ fn Monitor.read_line(
   }
 
   claim before Monitor.move_to(now, to, _, _, used) {
-    Monitor.record never called
+    Findings.record never called
       and identical(now.move_start, old @move_start)
       and identical(some(used), stepping)
       and states.parse(number, line) returns :state(state)
@@ -206,21 +200,21 @@ fn Monitor.read_line(
     @move_start is none
   }
 
-  claim before Monitor.record(_, place, verdict) {
+  claim before Findings.record(_, place, verdict) {
     states.parse(number, line) returns :state(_)
       or (place == Place.unreadable_line(number) and verdict is :unjudged(:unreadable(_)))
   }
 
-  claim @totals.poses == old @totals.poses + Monitor.record.calls.size
+  claim @findings.totals.poses == old @findings.totals.poses + Findings.record.calls.size
   claim if succeeds {
-    has_findings(@poses) == (has_findings(old @poses) or not is_all_clear())
+    has_findings(@findings.poses) == (has_findings(old @findings.poses) or not is_all_clear())
   }
 
   claim if succeeds { Arm.assess never failed }
 
   parsed = states.parse(number, line) catch problem {
     @move_start = none
-    return @record(:unreadable_line(number), :unjudged(:unreadable(problem)))
+    return @findings.record(:unreadable_line(number), :unjudged(:unreadable(problem)))
   }
 
   match parsed {
@@ -253,7 +247,7 @@ fn Monitor.move_to(
       and identical(move, Move { from: start, to })
   }
 
-  claim never uses Monitor.record except [Monitor.judge_move]
+  claim never uses Findings.record except [Monitor.judge_move]
   claim identical(@move_start, some(to))
 
   from = replace(edit @move_start, some(to)) else return
@@ -289,14 +283,14 @@ fn Monitor.judge_move(
 
   claim if succeeds {
     if move.plan(stepping, old arm.geometry) returns plan {
-      Monitor.judge.calls.size == plan.parts - 1 and Monitor.record.calls.size == plan.parts - 1
+      Monitor.judge.calls.size == plan.parts - 1 and Findings.record.calls.size == plan.parts - 1
     } else {
-      Monitor.judge never called and Monitor.record.calls.size == 1
+      Monitor.judge never called and Findings.record.calls.size == 1
     }
   }
 
   // A move that can't be judged is recorded as such, and for the reason that was found.
-  claim before Monitor.record(_, place, verdict) {
+  claim before Findings.record(_, place, verdict) {
     Move.plan returned _
       or any Move.plan failed obstacle {
         place == move.to.place()
@@ -313,24 +307,24 @@ fn Monitor.judge_move(
 
   // Each cut counts as one pose, and so does a move that isn't judged.
   claim if succeeds {
-    Monitor.record.calls.size == Plan.cut.calls.size + if Move.plan failed _ { 1 } else { 0 }
+    Findings.record.calls.size == Plan.cut.calls.size + if Move.plan failed _ { 1 } else { 0 }
   }
 
-  claim @totals.poses == old @totals.poses + Monitor.record.calls.size
+  claim @findings.totals.poses == old @findings.totals.poses + Findings.record.calls.size
   claim if succeeds {
-    has_findings(@poses) == (has_findings(old @poses) or not is_all_clear())
+    has_findings(@findings.poses) == (has_findings(old @findings.poses) or not is_all_clear())
   }
 
   claim if succeeds { Arm.assess never failed }
   claim identical(@move_start, old @move_start) and identical(arm.geometry, old arm.geometry)
 
   plan = move.plan(stepping, arm.geometry) catch obstacle {
-    return @record(move.to.place(), :unjudged(:bad_move(move.from.place(), obstacle)))
+    return @findings.record(move.to.place(), :unjudged(:bad_move(move.from.place(), obstacle)))
   }
 
   for done in 1..plan.parts {
     invariant Plan.cut.calls.size == done - 1 and Monitor.judge.calls.size == done - 1
-    invariant Monitor.record.calls.size == done - 1 and is_interrupted.calls.size == done - 1
+    invariant Findings.record.calls.size == done - 1 and is_interrupted.calls.size == done - 1
 
     if is_interrupted() { fail Stop.interrupted }
 
@@ -342,7 +336,7 @@ fn Monitor.judge_move(
 fn Monitor.judge(edit self, place: Place, angles: Angles, edit arm: Arm, threshold: Threshold) {
   // The pose is recorded at its own place, and with the arm's verdict on its own angles. If the
   // model couldn't be rebuilt, it's recorded as a crash.
-  claim before Monitor.record(_, at, verdict) {
+  claim before Findings.record(_, at, verdict) {
     at == place
       and if Arm.assess failed _ {
         verdict is :unjudged(:library_crashed)
@@ -355,105 +349,28 @@ fn Monitor.judge(edit self, place: Place, angles: Angles, edit arm: Arm, thresho
 
   // However often a pose crashes the library, it's recorded once, even if a rebuild fails. That
   // failure stops the stream.
-  claim Monitor.record.calls.size <= 1 and Arm.assess.calls.size <= 1
-  claim not Arm.assess failed Stop.rebuild_failed or Monitor.record called
+  claim Findings.record.calls.size <= 1 and Arm.assess.calls.size <= 1
+  claim not Arm.assess failed Stop.rebuild_failed or Findings.record called
   claim if succeeds {
-    Monitor.record called and Arm.assess called and Arm.assess never failed
+    Findings.record called and Arm.assess called and Arm.assess never failed
   }
 
-  claim @totals.poses == old @totals.poses + Monitor.record.calls.size
+  claim @findings.totals.poses == old @findings.totals.poses + Findings.record.calls.size
   claim if succeeds {
-    has_findings(@poses) == (has_findings(old @poses) or not is_all_clear())
+    has_findings(@findings.poses) == (has_findings(old @findings.poses) or not is_all_clear())
   }
 
   verdict = arm.assess(angles, threshold) catch :rebuild_failed {
-    @record(place, :unjudged(:library_crashed))
+    @findings.record(place, :unjudged(:library_crashed))
     fail Stop.rebuild_failed
   }
 
-  @record(place, verdict)
-}
-
-fn Monitor.record(edit self, place: Place, verdict: Verdict) {
-  claim identical(@poses, old @poses + [Pose { place, verdict }])
-
-  // A pose that wasn't judged is reported at once, and a stretch by the clear pose that ends it.
-  // Nothing else is printed.
-  claim if succeeds {
-    match verdict {
-      :unjudged(reason) => io.printed() == "{report.unjudged_line(place, reason)}\n".bytes
-      :flagged(_) => io.printed() == "".bytes
-      :clear => any Tracker.observe returned ended { has_reported(ended, open_run(old @poses)) }
-    }
-  }
-
-  // A stretch whose line is lost is handed on.
-  claim if fails and verdict is :clear {
-    fails Stop.stretch_lost(lost, _) and stretches.summarizes(lost, open_run(old @poses))
-  }
-
-  ended = @tracker.observe(place, verdict)
-  @poses = proof_only(@poses + [Pose { place, verdict }])
-  @totals.poses += 1
-  if verdict is :unjudged(_) { @totals.unjudged += 1 }
-  if ended is not none { @totals.stretches += 1 }
-
-  if verdict is :unjudged(reason) { print_unjudged(place, reason) }
-  if ended is some(stretch) { print_stretch(stretch) }
-}
-
-// Reports the stretch that's still open.
-fn Monitor.finish(take self, take stop: Stop?) -> Review {
-  spec run = open_run(old @poses)
-
-  // The review is only complete if nothing stopped it, and that stretch was printed.
-  claim if print failed _ {
-    result.stop is some(:stretch_lost(_, _))
-  } else {
-    identical(result.stop, old stop)
-      and any Tracker.finish returned ended { has_reported(ended, run) }
-  }
-
-  // The review has the stretch even if it couldn't be printed.
-  claim stretches.summarizes(result.open_stretch, run)
-
-  claim result.totals.poses == (old @poses).size
-    and result.totals.unjudged == unjudged_count(old @poses)
-    and result.totals.stretches == stretch_count(old @poses)
-
-  var review = Review { totals: @totals, open_stretch: @tracker.finish(), stop }
-  if review.open_stretch is some(stretch) {
-    review.totals.stretches += 1
-    print_stretch(stretch) catch lost { review.stop = lost }
-  }
-
-  review
-}
-
-// Whether all that's been printed is the line for this run's stretch, or nothing if it's empty.
-spec fn has_reported(ended: Stretch?, run: [FlaggedPose]) -> Bool {
-  stretches.summarizes(ended, run)
-    and if ended is some(stretch) {
-      io.printed() == "{report.stretch_line(stretch)}\n".bytes
-    } else {
-      io.printed() == "".bytes
-    }
+  @findings.record(place, verdict)
 }
 
 fn next_line(edit input: io.Reader) -> List<u8>? {
   input.read_line() catch e { fail Stop.io_failed(e) }
 }
 
-fn print_unjudged(place: Place, reason: Reason) {
-  print(report.unjudged_line(place, reason)) catch e { fail Stop.io_failed(e) }
-}
-
-fn print_stretch(stretch: Stretch) {
-  print(report.stretch_line(stretch)) catch e { fail Stop.stretch_lost(stretch, e) }
-}
-
 // A signal only cancels the task at a wait, so this makes one.
 fn is_interrupted() -> Bool { not tasks.yield_now() }
-
-// Writes the line at once, and fails if it's lost. After a cancel, it waits five seconds at most.
-fn print(line: Str) { as_cleanup(() => io.write_stdout("{line}\n")) }
