@@ -7,7 +7,7 @@ import sockets
 import system
 import ./arm { Arm }
 import ./manipulability { Manipulability }
-import ./monitor
+import ./monitor { Monitor, follow, is_all_clear, is_review_complete }
 import ./moves { Step, Stepping }
 import ./report
 import ./reviews { Outcome, Review, Stop, Totals }
@@ -18,7 +18,7 @@ import ./verdicts { Threshold }
 claim never uses Manipulability.singular_values except [Arm.assess]
 
 // Only the monitor's loop reads from the stream, and it reads whole lines.
-claim never uses io.Reader.read_line except [monitor.follow]
+claim never uses io.Reader.read_line except [follow]
 claim never uses Stdin except [io.reader_or_stdin, io.Reader.read_line]
 
 // Warns where a six-joint arm passes near a singular pose.
@@ -42,20 +42,22 @@ fn Options.stepping(self) -> Stepping? { Stepping { step: try @step, wraps: @wra
 // Only a whole stream that's all clear exits with 0, and only a whole one that isn't exits with 1.
 spec fn is_earned(exit_code: u8) -> Bool {
   match exit_code {
-    0 => monitor.is_review_complete() and monitor.is_all_clear() and Arm.assess called
-    1 => monitor.is_review_complete() and not monitor.is_all_clear()
+    0 => is_review_complete() and is_all_clear() and Arm.assess called
+    1 => is_review_complete() and not is_all_clear()
     else => exit_code == 2
   }
 }
 
-fn watch(edit arm: Arm, options: Options) -> Review {
-  claim every monitor.follow returned review { identical(review, result) }
+fn watch(edit monitor: Monitor, options: Options) -> Review {
+  proved require monitor.is_fresh()
+
+  claim every follow returned review { identical(review, result) }
 
   input = io.reader_or_stdin(options.states?.path()) catch e {
     return Review { stop: :io_failed(e) }
   }
 
-  monitor.follow(input, edit arm, options.threshold, options.stepping())
+  follow(edit monitor, input)
 }
 
 fn Options.explain(self, stop: Stop) -> Text {
@@ -88,8 +90,8 @@ fn run(options: Options) -> Outcome {
   claim is_earned(result.exit_code)
 
   // The report has nothing in it but the findings of one pass over the stream.
-  claim never uses Stdout except [monitor.follow]
-  claim monitor.follow.calls.size <= 1
+  claim never uses Stdout except [follow]
+  claim follow.calls.size <= 1
 
   // After a signal, standard error gets the open stretch and the totals, whatever else went wrong.
   claim Signals.exit_with_signal never called or any watch returned review {
@@ -99,14 +101,17 @@ fn run(options: Options) -> Outcome {
       }
   }
 
-  var arm = Arm.load(grants.readable(options.geometry.path())) catch e {
+  arm = Arm.load(grants.readable(options.geometry.path())) catch e {
     complain("{options.geometry.text()}: {e.message}")
     return :incomplete
   }
 
+  var monitor = Monitor(arm, options.threshold, options.stepping())
+
   // A live stream often ends with Ctrl-C, and its last stretch still has to be reported. The grace
   // period outlasts the five seconds that the monitor then waits for a reader that has stalled.
-  (review, received) = sockets.until_signal([:int, :term, :hup], 7s, () => watch(edit arm, options))
+  (review, received) =
+    sockets.until_signal([:int, :term, :hup], 7s, () => watch(edit monitor, options))
 
   // Ctrl-C also ends the rest of a pipeline, and the monitor may see that first, as a closed output
   // or the end of its input. So only `received` can tell whether there was a signal.
@@ -126,9 +131,9 @@ fn run(options: Options) -> Outcome {
 fn main() -> u8 {
   claim cli.read<Options> failed _ or is_earned(result)
 
-  claim before monitor.follow(_, _, threshold, stepping) {
+  claim before follow(monitor, _) {
     any cli.read<Options> returned options {
-      identical(threshold, options.threshold) and match stepping {
+      identical(monitor.threshold, options.threshold) and match monitor.stepping {
         some(given) => identical(some(given.step), options.step) and given.wraps == options.wrap
         none => options.step is none
       }

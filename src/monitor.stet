@@ -11,11 +11,34 @@ import ./reviews { Review, Stop }
 import ./states { JointState, Place }
 import ./verdicts { Threshold }
 
-// Whether the input was read to its end, and all that was found in it was printed.
-pub spec fn is_review_complete() -> Bool {
-  last io.Reader.read_line returned none
-    and Monitor.read_line never failed
-    and Findings.finish returned Review { stop: none, .. }
+pub type Monitor {
+  arm: Arm,
+  pub readonly threshold: Threshold,
+  pub readonly stepping: Stepping?,
+  findings: Findings = Findings.new(),
+  move_start: JointState? = none,  // The state that the next move would start from.
+}
+  // Every pose is judged for the same arm, and by the same options.
+  claim every method {
+    identical(@arm.geometry, old @arm.geometry)
+      and identical(@threshold, old @threshold)
+      and identical(@stepping, old @stepping)
+  }
+
+  // The exit code goes by the totals, so each method has to keep them true to what it did.
+  claim every method { counts_each_pose(old @findings, @findings) }
+  claim every method {
+    if succeeds { keeps_each_finding(old @findings, @findings) }
+  }
+
+// Whether the totals have gained one pose for each that was recorded.
+spec fn counts_each_pose(earlier: Findings, now: Findings) -> Bool {
+  now.totals.poses == earlier.totals.poses + Findings.record.calls.size
+}
+
+// Whether there's a finding now exactly if there was one already, or something hasn't been clear.
+spec fn keeps_each_finding(earlier: Findings, now: Findings) -> Bool {
+  has_findings(now.poses) == (has_findings(earlier.poses) or not is_all_clear())
 }
 
 // Whether no line has been unreadable, no move has been refused, and every pose has been judged
@@ -26,20 +49,24 @@ pub spec fn is_all_clear() -> Bool {
     and every Arm.assess returned verdict { verdict is :clear }
 }
 
-type Monitor {
-  findings: Findings = Findings.new(),
-  move_start: JointState? = none,  // The state that the next move would start from.
+// Whether the input was read to its end, and all that was found in it was printed.
+pub spec fn is_review_complete() -> Bool {
+  last io.Reader.read_line returned none
+    and Monitor.read_line never failed
+    and Findings.finish returned Review { stop: none, .. }
+}
+
+pub spec fn Monitor.is_fresh(self) -> Bool { @findings.poses.size == 0 and @move_start is none }
+
+pub fn Monitor.new(take arm: Arm, threshold: Threshold, stepping: Stepping?) -> Monitor {
+  Monitor { arm, threshold, stepping }
 }
 
 // Returns when the input ends, something fails or the task is canceled.
-pub fn follow(
-  take input: io.Reader,
-  edit arm: Arm,
-  threshold: Threshold,
-  stepping: Stepping?,
-) -> Review {
-  claim before Arm.assess(_, _, used) { identical(used, threshold) }
-  claim before Monitor.read_line(_, _, _, _, _, used) { identical(used, stepping) }
+pub fn follow(edit monitor: Monitor, take input: io.Reader) -> Review {
+  proved require monitor.is_fresh()
+
+  claim before Arm.assess(_, _, used) { identical(used, old monitor.threshold) }
 
   // However the stream ends, its last stretch is reported, and no stretch is cut short before then.
   claim Findings.finish.calls.size == 1
@@ -57,9 +84,10 @@ pub fn follow(
     if verdict is :unjudged(:outside_limits(_)) { place is :state(_, _) }
   }
 
-  // The lines are all read by one loop.
+  // The lines are all read by one loop, and each is taken with the step that was given.
   claim never uses io.Reader.read_line except [Monitor.read_lines]
   claim Monitor.read_lines.calls.size == 1
+  claim before Monitor.read_line(now, _, _) { identical(now.stepping, old monitor.stepping) }
 
   // No pose is left out of the totals, and nothing is printed but the findings that they count.
   claim result.totals.poses == Findings.record.calls.size
@@ -72,25 +100,15 @@ pub fn follow(
       and (result.totals.poses == 0 or Arm.assess called or not is_all_clear())
   }
 
-  var monitor = Monitor {}
-
   // A stream that breaks off mustn't take a warning with it.
-  monitor.read_lines(input, edit arm, threshold, stepping) catch stop {
-    return monitor.findings.finish(stop)
-  }
-
-  monitor.findings.finish(none)
+  var stop: Stop? = none
+  monitor.read_lines(input) catch reason { stop = reason }
+  replace(edit monitor.findings, Findings.new()).finish(stop)
 }
 
-fn Monitor.read_lines(
-  edit self,
-  take input: io.Reader,
-  edit arm: Arm,
-  threshold: Threshold,
-  stepping: Stepping?,
-) {
+fn Monitor.read_lines(edit self, take input: io.Reader) {
   // Every line is passed on as it was read, once and in order, and they're numbered from 1.
-  claim before Monitor.read_line(_, number, line, _, _, _) {
+  claim before Monitor.read_line(_, number, line) {
     number == io.Reader.read_line.calls.size
       and number == Monitor.read_line.calls.size + 1
       and last io.Reader.read_line returned some(latest)
@@ -98,16 +116,10 @@ fn Monitor.read_lines(
   }
 
   // The next move starts wherever the last line left it.
-  claim before Monitor.read_line(now, _, _, _, _, _) {
-    if Monitor.read_line never called {
-      identical(now.move_start, old @move_start)
-    } else {
-      last Monitor.read_line(left) returned _ and identical(now.move_start, left.move_start)
-    }
-  }
+  claim before Monitor.read_line(now, _, _) { is_where_left(now.move_start, old @move_start) }
 
   // However slow the lines that have already been read, a signal waits for one of them at most.
-  claim before Monitor.read_line(_, number, _, _, _, _) {
+  claim before Monitor.read_line(_, number, _) {
     is_interrupted.calls.size == number + Plan.cut.calls.size and last is_interrupted returned false
   }
 
@@ -117,49 +129,41 @@ fn Monitor.read_lines(
       and Monitor.read_line never failed
   }
 
-  claim @findings.totals.poses == old @findings.totals.poses + Findings.record.calls.size
-  claim if succeeds {
-    has_findings(@findings.poses) == (has_findings(old @findings.poses) or not is_all_clear())
-  }
-
-  claim if succeeds {
-    @findings.totals.poses == old @findings.totals.poses or Arm.assess called or not is_all_clear()
-  }
+  claim if succeeds { makes_up_no_pose(old @findings, @findings) }
 
   var number = 0
   while next_line(edit input) is some(line) {
     invariant number == io.Reader.read_line.calls.size and number == Monitor.read_line.calls.size
     invariant is_interrupted.calls.size == number + Plan.cut.calls.size
     invariant Monitor.read_line never failed
-    invariant if Monitor.read_line never called {
-      identical(@move_start, old @move_start)
-    } else {
-      last Monitor.read_line(left) returned _ and identical(@move_start, left.move_start)
-    }
-
-    invariant @findings.totals.poses == old @findings.totals.poses + Findings.record.calls.size
-    invariant has_findings(@findings.poses)
-      == (has_findings(old @findings.poses) or not is_all_clear())
-    invariant @findings.totals.poses == old @findings.totals.poses
-      or Arm.assess called
-      or not is_all_clear()
+    invariant is_where_left(@move_start, old @move_start)
+    invariant counts_each_pose(old @findings, @findings)
+    invariant keeps_each_finding(old @findings, @findings)
+    invariant makes_up_no_pose(old @findings, @findings)
 
     // Reading only notices a signal once it has run out of buffered lines.
     if is_interrupted() { fail Stop.interrupted }
 
     number += 1
-    @read_line(number, line, edit arm, threshold, stepping)
+    @read_line(number, line)
   }
 }
 
-fn Monitor.read_line(
-  edit self,
-  number: Int,
-  line: [u8],
-  edit arm: Arm,
-  threshold: Threshold,
-  stepping: Stepping?,
-) {
+// Whether this is the start that the last line left, or the first one if no line has been read.
+spec fn is_where_left(move_start: JointState?, first: JointState?) -> Bool {
+  if Monitor.read_line never called {
+    identical(move_start, first)
+  } else {
+    last Monitor.read_line(left) returned _ and identical(move_start, left.move_start)
+  }
+}
+
+// Whether the totals have only gained a pose if the arm was asked, or something hasn't been clear.
+spec fn makes_up_no_pose(earlier: Findings, now: Findings) -> Bool {
+  now.totals.poses == earlier.totals.poses or Arm.assess called or not is_all_clear()
+}
+
+fn Monitor.read_line(edit self, number: Int, line: [u8]) {
   // Besides the move to it, each line that isn't skipped is recorded once, at its own place. A
   // state is judged by its own angles.
   claim if succeeds {
@@ -175,16 +179,21 @@ fn Monitor.read_line(
       and identical(angles, state.angles)
   }
 
+  claim before Findings.record(_, place, verdict) {
+    states.parse(number, line) returns :state(_)
+      or (place == Place.unreadable_line(number) and verdict is :unjudged(:unreadable(_)))
+  }
+
   // With a step, each state is moved to before it's judged. Without one, none is.
   claim if succeeds {
     Monitor.move_to.calls.size
-      == if stepping is not none and states.parse(number, line) returns :state(_) { 1 } else { 0 }
+      == if @stepping is not none and states.parse(number, line) returns :state(_) { 1 } else { 0 }
   }
 
-  claim before Monitor.move_to(now, to, _, _, used) {
+  claim before Monitor.move_to(now, to, used) {
     Findings.record never called
       and identical(now.move_start, old @move_start)
-      and identical(some(used), stepping)
+      and identical(some(used), old @stepping)
       and states.parse(number, line) returns :state(state)
       and identical(to, state)
   }
@@ -194,20 +203,10 @@ fn Monitor.read_line(
   // A heading or an unreadable line leaves no state to move from, and a blank line changes nothing.
   claim if states.parse(number, line) returns :state(_) | :blank {
     (Monitor.move_to never called and identical(@move_start, old @move_start))
-      or any Monitor.move_to(_, to, _, _, _) returned _ { identical(@move_start, some(to)) }
+      or any Monitor.move_to(_, to, _) returned _ { identical(@move_start, some(to)) }
       or fails
   } else {
     @move_start is none
-  }
-
-  claim before Findings.record(_, place, verdict) {
-    states.parse(number, line) returns :state(_)
-      or (place == Place.unreadable_line(number) and verdict is :unjudged(:unreadable(_)))
-  }
-
-  claim @findings.totals.poses == old @findings.totals.poses + Findings.record.calls.size
-  claim if succeeds {
-    has_findings(@findings.poses) == (has_findings(old @findings.poses) or not is_all_clear())
   }
 
   claim if succeeds { Arm.assess never failed }
@@ -221,27 +220,21 @@ fn Monitor.read_line(
     :blank => {}
     :heading => @move_start = none
     :state(state) => {
-      if stepping is some(given) { @move_to(state, edit arm, threshold, given) }
-      @judge(state.place(), state.angles, edit arm, threshold)
+      if @stepping is some(stepping) { @move_to(state, stepping) }
+      @judge(state.place(), state.angles)
     }
   }
 }
 
 // Judges the move to this state, if there is one.
-fn Monitor.move_to(
-  edit self,
-  to: JointState,
-  edit arm: Arm,
-  threshold: Threshold,
-  stepping: Stepping,
-) {
+fn Monitor.move_to(edit self, to: JointState, stepping: Stepping) {
   // There's a move exactly if there's a state to come from, and both are inside the limits.
   spec has_move = old @move_start is some(start)
-    and is_within_limits(old arm.geometry, start.angles)
-    and is_within_limits(old arm.geometry, to.angles)
+    and is_within_limits(old @arm.geometry, start.angles)
+    and is_within_limits(old @arm.geometry, to.angles)
   claim Monitor.judge_move.calls.size == if has_move { 1 } else { 0 }
 
-  claim before Monitor.judge_move(_, move, _, _, used) {
+  claim before Monitor.judge_move(_, move, used) {
     identical(used, stepping)
       and old @move_start is some(start)
       and identical(move, Move { from: start, to })
@@ -251,25 +244,21 @@ fn Monitor.move_to(
   claim identical(@move_start, some(to))
 
   from = replace(edit @move_start, some(to)) else return
-  if arm.allows(from.angles) and arm.allows(to.angles) {
-    @judge_move(Move { from, to }, edit arm, threshold, stepping)
+  if @arm.allows(from.angles) and @arm.allows(to.angles) {
+    @judge_move(Move { from, to }, stepping)
   }
 }
 
 // Judges the poses between two states.
-fn Monitor.judge_move(
-  edit self,
-  move: Move,
-  edit arm: Arm,
-  threshold: Threshold,
-  stepping: Stepping,
-) {
+fn Monitor.judge_move(edit self, move: Move, stepping: Stepping) {
+  spec geometry = old @arm.geometry
+
   // No pose on a move is outside the limits, and it never passes if the arm can't make it.
-  claim before Monitor.judge(_, _, angles, _, _) { is_within_limits(old arm.geometry, angles) }
-  claim if succeeds and is_all_clear() { move.is_possible(stepping.wraps, old arm.geometry) }
+  claim before Monitor.judge(_, _, angles) { is_within_limits(geometry, angles) }
+  claim if succeeds and is_all_clear() { move.is_possible(stepping.wraps, geometry) }
 
   // Every cut is judged, once and in order, and nothing else is.
-  claim before Monitor.judge(_, place, angles, _, _) {
+  claim before Monitor.judge(_, place, angles) {
     Plan.cut.calls.size == Monitor.judge.calls.size + 1
       and last Plan.cut returned cut
       and identical(cut, Cut { place, angles })
@@ -277,12 +266,12 @@ fn Monitor.judge_move(
 
   claim before Plan.cut(used, done) {
     done == Plan.cut.calls.size + 1
-      and move.plan(stepping, old arm.geometry) returns plan
+      and move.plan(stepping, geometry) returns plan
       and identical(plan, used)
   }
 
   claim if succeeds {
-    if move.plan(stepping, old arm.geometry) returns plan {
+    if move.plan(stepping, geometry) returns plan {
       Monitor.judge.calls.size == plan.parts - 1 and Findings.record.calls.size == plan.parts - 1
     } else {
       Monitor.judge never called and Findings.record.calls.size == 1
@@ -299,7 +288,7 @@ fn Monitor.judge_move(
   }
 
   // However long the move, no cut is judged once a signal has been noticed.
-  claim before Monitor.judge(_, _, _, _, _) {
+  claim before Monitor.judge(_, _, _) {
     is_interrupted.calls.size == Monitor.judge.calls.size + 1 and last is_interrupted returned false
   }
 
@@ -310,15 +299,10 @@ fn Monitor.judge_move(
     Findings.record.calls.size == Plan.cut.calls.size + if Move.plan failed _ { 1 } else { 0 }
   }
 
-  claim @findings.totals.poses == old @findings.totals.poses + Findings.record.calls.size
-  claim if succeeds {
-    has_findings(@findings.poses) == (has_findings(old @findings.poses) or not is_all_clear())
-  }
-
   claim if succeeds { Arm.assess never failed }
-  claim identical(@move_start, old @move_start) and identical(arm.geometry, old arm.geometry)
+  claim identical(@move_start, old @move_start)
 
-  plan = move.plan(stepping, arm.geometry) catch obstacle {
+  plan = move.plan(stepping, @arm.geometry) catch obstacle {
     return @findings.record(move.to.place(), :unjudged(:bad_move(move.from.place(), obstacle)))
   }
 
@@ -329,11 +313,11 @@ fn Monitor.judge_move(
     if is_interrupted() { fail Stop.interrupted }
 
     cut = plan.cut(done)
-    @judge(cut.place, cut.angles, edit arm, threshold)
+    @judge(cut.place, cut.angles)
   }
 }
 
-fn Monitor.judge(edit self, place: Place, angles: Angles, edit arm: Arm, threshold: Threshold) {
+fn Monitor.judge(edit self, place: Place, angles: Angles) {
   // The pose is recorded at its own place, and with the arm's verdict on its own angles. If the
   // model couldn't be rebuilt, it's recorded as a crash.
   claim before Findings.record(_, at, verdict) {
@@ -355,12 +339,7 @@ fn Monitor.judge(edit self, place: Place, angles: Angles, edit arm: Arm, thresho
     Findings.record called and Arm.assess called and Arm.assess never failed
   }
 
-  claim @findings.totals.poses == old @findings.totals.poses + Findings.record.calls.size
-  claim if succeeds {
-    has_findings(@findings.poses) == (has_findings(old @findings.poses) or not is_all_clear())
-  }
-
-  verdict = arm.assess(angles, threshold) catch :rebuild_failed {
+  verdict = @arm.assess(angles, @threshold) catch :rebuild_failed {
     @findings.record(place, :unjudged(:library_crashed))
     fail Stop.rebuild_failed
   }
