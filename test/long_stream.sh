@@ -3,6 +3,7 @@
 # states. In every tenth pass the last joint is at a half turn there, and in every other one of those
 # the second try puts the first joint at one.
 set -eu
+. "$(dirname "$0")/helpers.sh"
 
 code=0
 awk 'BEGIN {
@@ -11,7 +12,7 @@ awk 'BEGIN {
     last = i % 10000 == 500 ? 180 : 0
     printf "%.3f,%s,-60,90,-30,%.1f,%d\n", i / 250, first, (i % 1000 - 500) / 10, last
   }
-}' | "$PROGRAM" "$(dirname "$0")/../testdata/ur5.geom" > out 2> err || code=$?
+}' | "$PROGRAM" "$ur5" > out 2> err || code=$?
 
 test "$code" = 1
 test "$(tail -n 1 err)" = 'poses: 1000000, not judged: 50, flagged stretches: 1000'

@@ -1,15 +1,16 @@
 #!/bin/sh
 # The unit of length mustn't change the report, however large or small it makes the numbers.
 set -eu
+. "$(dirname "$0")/helpers.sh"
 
 # Reviews a nearly singular pose, a clear one and a singular one, on a UR5 whose lengths are
 # multiplied by $1 and by 10 to the power of $2.
-review() {
+review_scaled() {
   awk -v times="$1" -v power="$2" '
     function scaled(size) { return sprintf("%.9fe%d", size * times, power) }
     $1 == "reach" { print $1, scaled($2) }
     $1 == "joint" { print $1, scaled($2), $3, scaled($4), $5, $6, $7 }
-  ' "$(dirname "$0")/../testdata/ur5.geom" > arm.geom
+  ' "$ur5" > arm.geom
 
   code=0
   printf '%s,0,-60,90,-30,%s,0\n' 1 1 2 90 3 0 | "$PROGRAM" arm.geom > out 2> err || code=$?
@@ -18,7 +19,7 @@ review() {
 
 # Near 1e154 and 1e-162, the squares of the lengths leave a double's range.
 for power in 0 3 153 154 300 -161 -162 -300; do
-  review 7 "$power"
+  review_scaled 7 "$power"
   diff - out <<'END'
 near singular: from 1 s (line 1) to 1 s (line 1), worst 0.011266 at 1 s (line 1)
 near singular: from 3 s (line 3) to 3 s (line 3), worst 0.000000 at 3 s (line 3)
@@ -26,7 +27,7 @@ END
 done
 
 # Here the largest value itself is out of range, so the real library's answer isn't valid.
-review 2 308
+review_scaled 2 308
 diff - out <<'END'
 not judged: 1 s (line 1), the library's values aren't valid
 not judged: 2 s (line 2), the library's values aren't valid

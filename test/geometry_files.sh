@@ -1,8 +1,9 @@
 #!/bin/sh
-# Gives the built program, $PROGRAM, good and bad geometry files. It runs in an empty folder.
+# Gives the built program, $PROGRAM, good and bad geometry files.
 set -eu
+. "$(dirname "$0")/helpers.sh"
 
-cp "$(dirname "$0")/../testdata/ur5.geom" good.geom
+cp "$ur5" good.geom
 echo 0,0,-60,90,-30,90,0 > states.csv
 
 expect_refusal() {
@@ -41,7 +42,7 @@ for bytes in 's\344ule' 's\303\244ule' '\364\217\273' "$high_bytes" \
     "$PROGRAM" "$path" crash.csv > out 2> err || code=$?
     test "$code" = 1 || { echo "exit code $code for $bytes: $(cat err)"; exit 1; }
     grep -q '^near singular: from 0 s (line 1)' out
-    grep -q 'manip: overflow' err
+    test "$(crash_count)" -gt 0
   done
 done
 
