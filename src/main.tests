@@ -4,29 +4,34 @@ import unix
 import server/scenarios { CommandResult, run_command, start_command }
 
 // A UR5's wrist is singular when its fifth joint is at 0.
-fn state(time: Str, wrist: Int, elbow: Int = 90) -> Text { "{time},0,-60,{elbow},-30,{wrist},0\n" }
+fn state(time: Str, wrist: F64, elbow: Int = 90) -> Text { "{time},0,-60,{elbow},-30,{wrist},0\n" }
+
+fn totals(poses: Int, unjudged: Int = 0, stretches: Int = 0) -> Text {
+  "poses: {poses}, not judged: {unjudged}, flagged stretches: {stretches}\n"
+}
+
+fn passed(poses: Int) -> CommandResult { CommandResult { stderr: totals(poses) } }
 
 fn with_tool(scene: fn()) {
-  scenarios.run(main, autostart: false, files: [("clear.csv", state("0", 90))], scene)
+  scenarios.run(main, autostart: false, files: [("clear.csv", state("0", 90.0))], scene)
 }
 
 test "a clear stream passes, from a file or from standard input" with scenarios {
-  passed = CommandResult { stderr: "poses: 1, not judged: 0, flagged stretches: 0\n" }
   with_tool(() => {
-    expect run_command("testdata/ur5.geom clear.csv") == passed
-    expect run_command("testdata/ur5.geom -", input: state("0", 90)) == passed
-    expect run_command("testdata/ur5.geom", input: state("0", 90)) == passed
+    expect run_command("testdata/ur5.geom clear.csv") == passed(1)
+    expect run_command("testdata/ur5.geom -", input: state("0", 90.0)) == passed(1)
+    expect run_command("testdata/ur5.geom", input: state("0", 90.0)) == passed(1)
   })
 }
 
 test "each stretch is reported, in meters or in millimeters" with scenarios {
   input = "time,j1,j2,j3,j4,j5,j6\n"
-    + state("0.0", 20)
-    + state("0.1", 1)
-    + state("0.2", 0)
-    + state("0.3", -1)
-    + state("0.4", -20)
-    + state("0.5", 1)
+    + state("0.0", 20.0)
+    + state("0.1", 1.0)
+    + state("0.2", 0.0)
+    + state("0.3", -1.0)
+    + state("0.4", -20.0)
+    + state("0.5", 1.0)
   with_tool(() => {
     expect run_command("testdata/{each("ur5", "ur5_mm")}.geom", input: input) == CommandResult {
       exit_code: 1,
@@ -35,7 +40,7 @@ test "each stretch is reported, in meters or in millimeters" with scenarios {
         near singular: from 0.5 s (line 7) to 0.5 s (line 7), worst 0.011266 at 0.5 s (line 7)
 
         """,
-      stderr: "poses: 6, not judged: 0, flagged stretches: 2\n",
+      stderr: totals(6, stretches: 2),
     }
   })
 }
@@ -54,7 +59,7 @@ test "the default threshold is 0.02" with scenarios {
 
 test "the threshold can be set" with scenarios {
   with_tool(() => {
-    expect run_command("testdata/ur5.geom --threshold 0.001", input: state("0", 1)).exit_code == 0
+    expect run_command("testdata/ur5.geom --threshold 0.001", input: state("0", 1.0)).exit_code == 0
     expect run_command("testdata/ur5.geom -t 0.5 clear.csv").exit_code == 1
     for refused in ["-1", "nan", "inf", "x"] {
       expect run_command("testdata/ur5.geom --threshold={refused} clear.csv").exit_code == 2
@@ -64,12 +69,13 @@ test "the threshold can be set" with scenarios {
 
 test "a singular state outside its limits is reported, and not flagged" with scenarios {
   with_tool(() => {
-    expect run_command("testdata/ur5.geom", input: state("7", 720, elbow: -171)) == CommandResult {
-      exit_code: 1,
-      stdout: "outside limits: 7 s (line 1), joint 3 is at -171 (limits -170 to 170), "
-        + "joint 5 is at 720 (limits -360 to 360)\n",
-      stderr: "poses: 1, not judged: 1, flagged stretches: 0\n",
-    }
+    expect run_command("testdata/ur5.geom", input: state("7", 720.0, elbow: -171))
+      == CommandResult {
+        exit_code: 1,
+        stdout: "outside limits: 7 s (line 1), joint 3 is at -171 (limits -170 to 170), "
+          + "joint 5 is at 720 (limits -360 to 360)\n",
+        stderr: totals(1, unjudged: 1),
+      }
   })
 }
 
@@ -77,11 +83,11 @@ test "a pose whose values aren't valid is reported, and doesn't pass" with scena
   sim.allow_panics(1)
   with_tool(() => {
     Manipulability.singular_values.answer_next([6.0, 5.0, 4.0, 3.0, each(-1.0, 0.0), 1.0])
-    expect run_command("testdata/ur5.geom", input: state("1", 90) + state("2", 90))
+    expect run_command("testdata/ur5.geom", input: state("1", 90.0) + state("2", 90.0))
       == CommandResult {
         exit_code: 1,
         stdout: "not judged: 1 s (line 1), the library's values aren't valid\n",
-        stderr: "poses: 2, not judged: 1, flagged stretches: 0\n",
+        stderr: totals(2, unjudged: 1),
       }
   })
 }
@@ -90,7 +96,7 @@ test "an unreadable line is reported, and the stretch goes on" with scenarios {
   with_tool(() => {
     expect run_command(
       "testdata/ur5.geom",
-      input: state("1", 0) + "2,0,-6\n" + state("3", 1),
+      input: state("1", 0.0) + "2,0,-6\n" + state("3", 1.0),
     ).stdout == """
       unreadable: line 2, expected 7 fields, but found 3
       near singular: from 1 s (line 1) to 3 s (line 3), worst 0.000000 at 1 s (line 1), with 1 pose not judged
@@ -120,21 +126,21 @@ test "a stretch runs on across lines that aren't judged, for any reason" with sc
         near singular: from 1 s (line 1) to 6 s (line 6), worst 0.005638 at 6 s (line 6), with 4 poses not judged
 
         """,
-      stderr: "poses: 7, not judged: 4, flagged stretches: 1\n",
+      stderr: totals(7, unjudged: 4, stretches: 1),
     }
   })
 }
 
 test "a clean recording passes under a numbered heading" with scenarios {
-  input = "time, 1, 2, 3, 4, 5, 6\n" + state("0", 90) + "Time (s),1,2,3,4,5,6\n" + state("1", 90)
+  input =
+    "time, 1, 2, 3, 4, 5, 6\n" + state("0", 90.0) + "Time (s),1,2,3,4,5,6\n" + state("1", 90.0)
   with_tool(() => {
-    expect run_command("testdata/ur5.geom", input: input)
-      == CommandResult { stderr: "poses: 2, not judged: 0, flagged stretches: 0\n" }
+    expect run_command("testdata/ur5.geom", input: input) == passed(2)
   })
 }
 
 test "a numbered heading has to name the time, and have its numbers in order" with scenarios {
-  input = "time, 2, 1, 3, 4, 5, 6\ntimeout, 1, 2, 3, 4, 5, 6\n" + state("0", 90)
+  input = "time, 2, 1, 3, 4, 5, 6\ntimeout, 1, 2, 3, 4, 5, 6\n" + state("0", 90.0)
   with_tool(() => {
     expect run_command("testdata/ur5.geom", input: input) == CommandResult {
       exit_code: 1,
@@ -143,18 +149,18 @@ test "a numbered heading has to name the time, and have its numbers in order" wi
         unreadable: line 2, the time isn't a number
 
         """,
-      stderr: "poses: 3, not judged: 2, flagged stretches: 0\n",
+      stderr: totals(3, unjudged: 2),
     }
   })
 }
 
 test "a state whose time begins like a heading doesn't pass" with scenarios {
   with_tool(() => {
-    expect run_command("testdata/ur5.geom", input: state("0", 90) + state("timeout", 0))
+    expect run_command("testdata/ur5.geom", input: state("0", 90.0) + state("timeout", 0.0))
       == CommandResult {
         exit_code: 1,
         stdout: "unreadable: line 2, the time isn't a number\n",
-        stderr: "poses: 2, not judged: 1, flagged stretches: 0\n",
+        stderr: totals(2, unjudged: 1),
       }
   })
 }
@@ -165,10 +171,10 @@ test "a state in another notation, or a message about a lost one, doesn't pass" 
     "timeout: no reply from j1, j2, j3, j4, j5, j6, retrying",
   )
   with_tool(() => {
-    expect run_command("testdata/ur5.geom", input: state("0", 90) + line) == CommandResult {
+    expect run_command("testdata/ur5.geom", input: state("0", 90.0) + line) == CommandResult {
       exit_code: 1,
       stdout: "unreadable: line 2, the time isn't a number\n",
-      stderr: "poses: 2, not judged: 1, flagged stretches: 0\n",
+      stderr: totals(2, unjudged: 1),
     }
   })
 }
@@ -191,7 +197,7 @@ test "a state whose time is a spreadsheet's error doesn't pass for a comment" wi
         unreadable: line 5, the time isn't a number
 
         """,
-      stderr: "poses: 6, not judged: 3, flagged stretches: 0\n",
+      stderr: totals(6, unjudged: 3),
     }
   })
 }
@@ -206,19 +212,18 @@ test "any other comment is skipped, even a state that's commented out" with scen
     2,0,-60,90,-30,7,0
     """
   with_tool(() => {
-    expect run_command("testdata/ur5.geom --step 1", input: input)
-      == CommandResult { stderr: "poses: 3, not judged: 0, flagged stretches: 0\n" }
+    expect run_command("testdata/ur5.geom --step 1", input: input) == passed(3)
   })
 }
 
 test "a comment that ends with a bare CR doesn't hide the states after it" with scenarios {
-  second_recording = ("# second run\n" + state("1", 0) + state("2", 0)).replace("\n", "\r")
+  second_recording = ("# second run\n" + state("1", 0.0) + state("2", 0.0)).replace("\n", "\r")
   with_tool(() => {
-    expect run_command("testdata/ur5.geom", input: state("0", 90) + second_recording)
+    expect run_command("testdata/ur5.geom", input: state("0", 90.0) + second_recording)
       == CommandResult {
         exit_code: 1,
         stdout: "unreadable: line 2, expected 7 fields, but found 13\n",
-        stderr: "poses: 2, not judged: 1, flagged stretches: 0\n",
+        stderr: totals(2, unjudged: 1),
       }
   })
 }
@@ -245,7 +250,7 @@ test "a line that's only nearly a heading or a comment is reported" with scenari
         unreadable: line 8, expected 7 fields, but found 13
 
         """,
-      stderr: "poses: 6, not judged: 5, flagged stretches: 0\n",
+      stderr: totals(6, unjudged: 5),
     }
   })
 }
@@ -253,7 +258,7 @@ test "a line that's only nearly a heading or a comment is reported" with scenari
 const byte_order_mark = "\u{feff}"
 
 test "a joined recording may begin with a byte-order mark" with scenarios {
-  input = byte_order_mark + state("1", 90) + byte_order_mark + state("2", 0)
+  input = byte_order_mark + state("1", 90.0) + byte_order_mark + state("2", 0.0)
   with_tool(() => {
     expect run_command("testdata/ur5.geom", input: input).stdout
       == "near singular: from 2 s (line 2) to 2 s (line 2), worst 0.000000 at 2 s (line 2)\n"
@@ -279,7 +284,7 @@ test "one stretch can span two joined recordings" with scenarios {
         near singular: from 2.5 s (line 7) to 2.5 s (line 7), worst 0.022615 at 2.5 s (line 7)
 
         """,
-      stderr: "poses: 5, not judged: 0, flagged stretches: 2\n",
+      stderr: totals(5, stretches: 2),
     }
   })
 }
@@ -295,7 +300,7 @@ table Opening | line: Str {
 data Recording { has_mark: Bool, has_crlf: Bool, opening: Opening }
 
 fn Recording.contents(self) -> Text {
-  text = "{if @has_mark { byte_order_mark } else { "" }}{@opening.line}\n{state("1", 90)}"
+  text = "{if @has_mark { byte_order_mark } else { "" }}{@opening.line}\n{state("1", 90.0)}"
   if @has_crlf { text.replace("\n", "\r\n") } else { text }
 }
 
@@ -303,8 +308,7 @@ test "recordings that pass alone pass when joined" (recordings: [Recording; 3]) 
   poses = 3 + recordings.count(recording => recording.opening is :state)
   with_tool(() => {
     joined = recordings.map(recording => recording.contents()).join("")
-    expect run_command("testdata/ur5.geom", input: joined)
-      == CommandResult { stderr: "poses: {poses}, not judged: 0, flagged stretches: 0\n" }
+    expect run_command("testdata/ur5.geom", input: joined) == passed(poses)
   })
 }
 
@@ -337,16 +341,13 @@ test "a signal tells of the open stretch and the totals, though the output is cl
     with scenarios {
   with_tool(() => {
     process = start_command("testdata/ur5.geom")
-    process.type_text(state("1", 0))
+    process.type_text(state("1", 0.0))
     expect process.wait_for_exit(1s) is none
     process.close_output()
     process.signal(:int)
     expect process.wait_for_exit(1m) == 130
-    expect process.stderr() == """
-      still open: near singular: from 1 s (line 1) to 1 s (line 1), worst 0.000000 at 1 s (line 1)
-      poses: 1, not judged: 0, flagged stretches: 1
-
-      """
+    stretch = "near singular: from 1 s (line 1) to 1 s (line 1), worst 0.000000 at 1 s (line 1)"
+    expect process.stderr() == "still open: {stretch}\n{totals(1, stretches: 1)}"
   })
 }
 
@@ -366,13 +367,12 @@ test "the step is a number of 0.01 or more" with scenarios {
 test "a singular pose between two states is only found with a step" with scenarios {
   input = "time,j1,j2,j3,j4,j5,j6\n0.0,0,-60,90,-30,5.25,0\n# a note\n\n0.1,0,-60,90,-30,-4.75,0\n"
   with_tool(() => {
-    expect run_command("testdata/ur5.geom", input: input)
-      == CommandResult { stderr: "poses: 2, not judged: 0, flagged stretches: 0\n" }
+    expect run_command("testdata/ur5.geom", input: input) == passed(2)
     expect run_command("testdata/ur5.geom --step 1", input: input) == CommandResult {
       exit_code: 1,
       stdout: "near singular: from 0.040 s (between lines 2 and 5) "
         + "to 0.070 s (between lines 2 and 5), worst 0.002820 at 0.050 s (between lines 2 and 5)\n",
-      stderr: "poses: 11, not judged: 0, flagged stretches: 1\n",
+      stderr: totals(11, stretches: 1),
     }
   })
 }
@@ -394,9 +394,21 @@ test "the poses between states start and end stretches, and angles aren't wrappe
         near singular: from 3 s (line 4) to 3 s (line 4), worst 0.005647 at 3 s (line 4)
 
         """,
-      stderr: "poses: 271, not judged: 0, flagged stretches: 4\n",
+      stderr: totals(271, stretches: 4),
     }
   })
+}
+
+// The report on recordings of two states each, with headings between them, if each has one cut and
+// it's flagged. It takes the cuts' times.
+fn report_of_cuts(times: [Str]) -> Text {
+  var report = ""
+  for i, time in times {
+    cut = "{time} s (between lines {3 * i + 1} and {3 * i + 2})"
+    report.add("near singular: from {cut} to {cut}, worst 0.002820 at {cut}\n")
+  }
+
+  report
 }
 
 test "a tie in a cut's time is rounded away from zero, by the times as written" with scenarios {
@@ -413,18 +425,10 @@ test "a tie in a cut's time is rounded away from zero, by the times as written" 
     1767225600.002,0,-60,90,-30,5.25,0
     1767225600.003,0,-60,90,-30,-4.75,0
     """
-  var report = ""
-  for i, time in ["-1.001", "1.001", "1.000", "1767225600.003"] {
-    cut = "{time} s (between lines {3 * i + 1} and {3 * i + 2})"
-    report.add("near singular: from {cut} to {cut}, worst 0.002820 at {cut}\n")
-  }
-
+  report = report_of_cuts(["-1.001", "1.001", "1.000", "1767225600.003"])
   with_tool(() => {
-    expect run_command("testdata/ur5.geom --step 5", input: input) == CommandResult {
-      exit_code: 1,
-      stdout: report,
-      stderr: "poses: 12, not judged: 0, flagged stretches: 4\n",
-    }
+    expect run_command("testdata/ur5.geom --step 5", input: input)
+      == CommandResult { exit_code: 1, stdout: report, stderr: totals(12, stretches: 4) }
   })
 }
 
@@ -443,18 +447,10 @@ test "times at the edge of what's exact still name their cuts" with scenarios {
     1767225600.0000001,0,-60,90,-30,5.25,0
     1767225600,0,-60,90,-30,-4.75,0
     """
-  var report = ""
-  for i, time in ["0.200", "0.000", "1767225600002.500", "1767225600.000"] {
-    cut = "{time} s (between lines {3 * i + 1} and {3 * i + 2})"
-    report.add("near singular: from {cut} to {cut}, worst 0.002820 at {cut}\n")
-  }
-
+  report = report_of_cuts(["0.200", "0.000", "1767225600002.500", "1767225600.000"])
   with_tool(() => {
-    expect run_command("testdata/ur5.geom --step 5", input: input) == CommandResult {
-      exit_code: 1,
-      stdout: report,
-      stderr: "poses: 12, not judged: 0, flagged stretches: 4\n",
-    }
+    expect run_command("testdata/ur5.geom --step 5", input: input)
+      == CommandResult { exit_code: 1, stdout: report, stderr: totals(12, stretches: 4) }
   })
 }
 
@@ -465,7 +461,7 @@ test "both ends of a stretch may be ties" with scenarios {
       exit_code: 1,
       stdout: "near singular: from 0.033 s (between lines 1 and 2) "
         + "to 0.038 s (between lines 1 and 2), worst 0.001128 at 0.035 s (between lines 1 and 2)\n",
-      stderr: "poses: 5, not judged: 0, flagged stretches: 1\n",
+      stderr: totals(5, stretches: 1),
     }
   })
 }
@@ -487,7 +483,7 @@ test "a move whose time goes back is reported, unless a heading hides it" with s
         near singular: from 0.100 s (between lines 4 and 5) to 0.100 s (between lines 4 and 5), worst 0.002820 at 0.100 s (between lines 4 and 5)
 
         """,
-      stderr: "poses: 15, not judged: 1, flagged stretches: 1\n",
+      stderr: totals(15, unjudged: 1, stretches: 1),
     }
   })
 }
@@ -510,7 +506,7 @@ test "there's no move past an unreadable line or a state outside its limits" wit
         near singular: from 6 s (line 6) to 6 s (line 6), worst 0.014128 at 6 s (line 6)
 
         """,
-      stderr: "poses: 9, not judged: 2, flagged stretches: 1\n",
+      stderr: totals(9, unjudged: 2, stretches: 1),
     }
   })
 }
@@ -519,7 +515,7 @@ test "a state whose values aren't valid still has its moves" with scenarios {
   sim.allow_panics(1)
   with_tool(() => {
     Manipulability.singular_values.answer_next([-1.0; 6])
-    expect run_command("testdata/ur5.geom --step 5", input: state("1", 5) + state("2", -5))
+    expect run_command("testdata/ur5.geom --step 5", input: state("1", 5.0) + state("2", -5.0))
       == CommandResult {
         exit_code: 1,
         stdout: """
@@ -527,7 +523,7 @@ test "a state whose values aren't valid still has its moves" with scenarios {
           near singular: from 1.500 s (between lines 1 and 2) to 1.500 s (between lines 1 and 2), worst 0.000000 at 1.500 s (between lines 1 and 2)
 
           """,
-        stderr: "poses: 3, not judged: 1, flagged stretches: 1\n",
+        stderr: totals(3, unjudged: 1, stretches: 1),
       }
   })
 }
@@ -539,8 +535,8 @@ type Entry = pose(Seconds, Wrist) | bent_too_far(Seconds, Wrist) | heading | com
 
 fn Entry.line(self) -> Text {
   match self {
-    :pose(time, wrist) => state("{time}", wrist)
-    :bent_too_far(time, wrist) => state("{time}", wrist, elbow: 171)
+    :pose(time, wrist) => state("{time}", F64(wrist))
+    :bent_too_far(time, wrist) => state("{time}", F64(wrist), elbow: 171)
     :heading => "time,1,2,3,4,5,6\n"
     :comment => "# a note\n"
     :garbled => "?\n"
@@ -600,7 +596,7 @@ test "no pose on the way to or from a breach is judged" (entries: [Entry; 10]) w
 
 test "a signal loses nothing that the end of the input would have told" (entries: [Entry; 6])
     with scenarios {
-  input = state("0", 90) + entries.map(entry => entry.line()).join("")
+  input = state("0", 90.0) + entries.map(entry => entry.line()).join("")
   is_open = entries.last_where(entry => entry is :pose(_, _)) is some(:pose(_, -1..=1))
   with_tool(() => {
     whole = run_command("testdata/ur5.geom", input: input)
@@ -633,8 +629,7 @@ test "--wrap needs --step, and takes no value" with scenarios {
 test "a wrapped angle is only taken for a sweep without --wrap" with scenarios {
   input = "0,0,-178.5,90,-30,90,0\n0.1,0,178.5,90,-30,90,0\n"
   with_tool(() => {
-    expect run_command("testdata/ur5.geom --step 1 --wrap", input: input)
-      == CommandResult { stderr: "poses: 4, not judged: 0, flagged stretches: 0\n" }
+    expect run_command("testdata/ur5.geom --step 1 --wrap", input: input) == passed(4)
     expect run_command("testdata/ur5.geom --step 1", input: input) == CommandResult {
       exit_code: 1,
       stdout: """
@@ -642,7 +637,7 @@ test "a wrapped angle is only taken for a sweep without --wrap" with scenarios {
         near singular: from 0.060 s (between lines 1 and 2) to 0.061 s (between lines 1 and 2), worst 0.003695 at 0.061 s (between lines 1 and 2)
 
         """,
-      stderr: "poses: 358, not judged: 0, flagged stretches: 2\n",
+      stderr: totals(358, stretches: 2),
     }
   })
 }
@@ -661,7 +656,7 @@ test "a singular pose on the short way is found, there and back" with scenarios 
         near singular: from 0.140 s (between lines 2 and 3) to 0.170 s (between lines 2 and 3), worst 0.002823 at 0.150 s (between lines 2 and 3)
 
         """,
-      stderr: "poses: 21, not judged: 0, flagged stretches: 2\n",
+      stderr: totals(21, stretches: 2),
     }
   })
 }
@@ -680,7 +675,7 @@ test "a difference of just 180 stays as written" with scenarios {
         near singular: from 3.130 s (between lines 2 and 3) to 3.160 s (between lines 2 and 3), worst 0.002820 at 3.150 s (between lines 2 and 3)
 
         """,
-      stderr: "poses: 361, not judged: 0, flagged stretches: 2\n",
+      stderr: totals(361, stretches: 2),
     }
   })
 }
@@ -693,7 +688,7 @@ test "a short way past a limit is reported as one move, even if it needs no cut"
         exit_code: 1,
         stdout: "move not judged: from 0 s (line 1) to 1 s (line 2), "
           + "joint 3's short way passes its limit\n",
-        stderr: "poses: 3, not judged: 1, flagged stretches: 0\n",
+        stderr: totals(3, unjudged: 1),
       }
 
     expect Manipulability.singular_values.calls.map(call => call.args.angles[2]) == [160.0, -160.0]
@@ -703,8 +698,7 @@ test "a short way past a limit is reported as one move, even if it needs no cut"
 test "a logger that wraps at 360 doesn't put a joint past a limit of 360" with scenarios {
   input = "0,355,-60,90,-30,90,0\n1,5,-60,90,-30,90,0\n2,355,-60,90,-30,90,0\n"
   with_tool(() => {
-    expect run_command("testdata/ur5.geom --step 1 --wrap", input: input)
-      == CommandResult { stderr: "poses: 21, not judged: 0, flagged stretches: 0\n" }
+    expect run_command("testdata/ur5.geom --step 1 --wrap", input: input) == passed(21)
   })
 }
 
@@ -715,13 +709,13 @@ data Sample { time: Seconds, half_turns: HalfTurns, off: Wrist }
 fn Sample.wrist(self) -> Int { 180 * @half_turns + @off }
 
 // The fraction keeps every cut off a half turn, where the library would crash.
-fn uneven_state(time: Seconds, wrist: Int) -> Text { "{time},0,-60,90,-30,{F64(wrist) + 0.37},0\n" }
+fn uneven(wrist: Int) -> F64 { F64(wrist) + 0.37 }
 
 test "--wrap changes nothing unless an angle jumps over 180" (samples: [Sample; 8]) with scenarios {
   var input = "", wrist = 0
   for sample in samples {
     wrist = sample.wrist().clamp(wrist - 180, wrist + 180)
-    input.add(uneven_state(sample.time, wrist))
+    input.add(state("{sample.time}", uneven(wrist)))
   }
 
   with_tool(() => {
@@ -743,7 +737,7 @@ fn fate(report: Str, line: Int) -> Fate {
 }
 
 test "each state fares alike with and without --wrap" (samples: [Sample; 8]) with scenarios {
-  input = samples.map(sample => uneven_state(sample.time, sample.wrist())).join("")
+  input = samples.map(sample => state("{sample.time}", uneven(sample.wrist()))).join("")
   with_tool(() => {
     wrapped = run_command("testdata/ur5.geom --step 20 --wrap", input: input).stdout
     written = run_command("testdata/ur5.geom --step 20", input: input).stdout
@@ -754,7 +748,7 @@ test "each state fares alike with and without --wrap" (samples: [Sample; 8]) wit
 test "with --wrap, a run that passes has no wider gap than the step, but for whole turns" (
   samples: [Sample; 4],
 ) with scenarios {
-  input = samples.map(sample => uneven_state(0, sample.wrist())).join("")
+  input = samples.map(sample => state("0", uneven(sample.wrist()))).join("")
   with_tool(() => {
     if run_command("testdata/ur5.geom -t 0 --step 20 --wrap", input: input).exit_code != 0 {
       return
@@ -776,7 +770,7 @@ test "with --wrap, just the moves that the arm can't make are reported, whatever
 ) with scenarios {
   var input = "", report = ""
   for i, elbow in elbows {
-    input.add(state("{i}", 90, elbow: 10 * elbow))
+    input.add(state("{i}", 90.0, elbow: 10 * elbow))
     if i > 0 and (elbow - elbows[i - 1]).abs() > 18 {
       report.add("move not judged: from {i - 1} s (line {i}) to {i} s (line {i + 1}), ")
       report.add("joint 3's short way passes its limit\n")
