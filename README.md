@@ -1,33 +1,48 @@
 # Singularity monitor
 
-Warns where a six-joint arm passes near a singular pose. It streams recorded or live joint states
-through an older C library, divides each pose's smallest singular value by the arm's reach, and
-reports the stretches that fall below a threshold. When the library crashes, the monitor rebuilds
-the model from its file and goes on.
+This command is for engineers who review a program for a six-joint robot arm. It warns where the arm
+passes near a singular pose, in which a small motion of the tool demands huge joint speeds.
 
-## Running it
+It reads the arm's joint states, from a recording or live. For each pose, an older C library works
+out the singular values. The monitor divides the smallest by the arm's reach, and flags the pose if
+the result is below a threshold. It then reports each stretch of flagged poses.
 
-Build it with `stet release -o out/singularity-monitor`, which needs a C compiler, and keep the
-folder out/ together.
+## Reviewing a recording
+
+Build the monitor with this command, which needs a C compiler. If you move the program, move the
+whole folder out/.
+
+    $ stet release -o out/singularity-monitor
+
+Then give it the arm's geometry file and a recording:
 
     $ out/singularity-monitor testdata/ur5.geom testdata/wrist_pass.csv 2> log.txt
     near singular: from 0.1 s (line 3) to 0.4 s (line 6), worst 0.002257 at 0.3 s (line 5)
     outside limits: 0.6 s (line 8), joint 3 is at 172 (limits -170 to 170)
+    $ tail -n 1 log.txt
+    poses: 7, not judged: 1, flagged stretches: 1
 
-Without the second file it reads standard input, and prints each stretch as it ends.
-`--threshold 0.05` replaces the default of 0.02. Standard error gets the totals, and a trace of each
-crash.
+The report's first line is a stretch, with its start, its end and its worst value. The second is a
+state that's outside a joint's limits, so it wasn't judged. Standard error gets the totals, and a
+trace of each crash of the library, which the monitor recovers from.
 
-**Ctrl-C reports the stretch that's still open.** Standard error also gets it, after `still open: `
-and before the totals, so it's seen even if Ctrl-C has ended a `tee` that the report is piped to. If
-the report's reader has stalled, the monitor waits five seconds for it, and then gives up on the rest
-of the report and writes those two lines. They're lost if standard error is closed or stalled too, as
-with `2>&1 | tee`, or if a second Ctrl-C ends the wait.
+The threshold is 0.02, unless you give another, as in `--threshold 0.05`. To watch a live arm, leave
+out the recording. The monitor then reads standard input, and prints each stretch as soon as a clear
+pose ends it.
 
-**Use `--step 1`,** or only the states are judged, and a singular pose between two of them is missed.
-It cuts the move from each state to the next into equal parts, in which no joint turns more than one
-degree, and judges each cut like a state. Here the wrist swings from 5.25 to -4.75 degrees between
-two states that are both clear:
+| Exit code | Meaning |
+|-|-|
+| 0 | Every pose was judged, and none was flagged. |
+| 1 | Some pose was flagged, or some pose or move wasn't judged. |
+| 2 | The review is incomplete, because of a bad option or file, no states, a failed rebuild of the library's model, or lost output. |
+| 101 | The monitor itself failed, and the report may lack its last stretch. |
+
+### Judging the moves between states
+
+Use `--step 1`, or else only the states are judged, and a singular pose between two of them is
+missed. With it, the monitor cuts the move from each state to the next into equal parts, in which no
+joint turns more than one degree. It judges the pose at each cut like a state. Here the wrist swings
+from 5.25 to -4.75 degrees between two states that are both clear:
 
     $ out/singularity-monitor testdata/ur5.geom testdata/wrist_swing.csv --step 1 2> log.txt
     near singular: from 0.040 s (between lines 2 and 3) to 0.070 s (between lines 2 and 3), worst 0.002820 at 0.050 s (between lines 2 and 3)
@@ -36,44 +51,31 @@ The step may be any number of 0.01 or more. There's no move across a heading or 
 or to or from a state outside its limits. A move that needs a cut is reported as not judged if its
 time goes back, or if it has more than 100,000 parts.
 
-A cut's time is rounded to three decimals, and a tie goes away from zero. That's exact if both
-states' times have at most nine decimals and are within nine billion seconds of zero, as Unix times
-are. Otherwise it's only good to about 15 digits, and a tie may go either way.
+### If the logger wraps its angles
 
-**Add `--wrap` if the logger wraps its angles.** It needs `--step`. Each joint then takes the short
-way from one state to the next, so 175 to -175 turns 10 degrees through 180. A difference of just 180
-stays as written. Here a shoulder turns three degrees, and is logged as going from -178.5 to 178.5:
+Add the flag `--wrap`, which needs `--step`. Each joint then takes the short way from one state to
+the next, so 175 to -175 turns 10 degrees through 180. A difference of just 180 stays as written.
+Here a shoulder turns three degrees, and is logged as going from -178.5 to 178.5:
 
     $ out/singularity-monitor testdata/ur5.geom testdata/shoulder_wrap.csv --step 1 --wrap
     poses: 4, not judged: 0, flagged stretches: 0
 
 Without `--wrap`, that's a sweep of 357 degrees, with two stretches that never happened. If the short
 way can't be taken inside a joint's limits, as from 165 to -165 with limits of ±170, the move is
-reported as not judged. So give a joint that turns without end wide limits.
+reported as not judged. So give wide limits to a joint that turns without end.
 
-| Exit code | Meaning |
-|-|-|
-| 0 | Every pose was judged, and none was flagged. |
-| 1 | Some pose was flagged, or some pose or move wasn't judged. |
-| 2 | The review is incomplete: a bad option or file, no states, a failed rebuild or lost output. |
-| 101 | The monitor itself failed, and the report may lack its last stretch. |
+## The files that it reads
 
 **The geometry file** has a line `reach LENGTH`, and six lines `joint A ALPHA D OFFSET LOW HIGH`
-from the base outward: standard Denavit-Hartenberg parameters, and then the joint's limits. Angles
-are in degrees, and lengths are in any one unit. A file with an A that's longer than the reach is
-refused. See [testdata/ur5.geom](testdata/ur5.geom).
+from the base outward. Those give each joint's standard Denavit-Hartenberg parameters, and then its
+limits. Angles are in degrees, and lengths are in any one unit. A file with an A that's longer than
+the reach is refused. [testdata/ur5.geom](testdata/ur5.geom) is an example.
 
-**A joint state** is a line with a time in seconds and six angles in degrees, with commas between
-them. Blank lines, `#` comments and a heading such as `time,j1,j2,j3,j4,j5,j6` or
-`Time (s), 1, 2, 3, 4, 5, 6` are skipped. But a line of seven fields is reported as unreadable if its
-time is a spreadsheet's error: `#N/A`, `#VALUE!`, `#REF!`, `#DIV/0!`, `#NUM!`, `#NAME?`, `#NULL!`, or
-two or more `#` and nothing else.
-
-**The library,** in legacy/, runs in a sandboxed process. It crashes when a joint's angle plus its
-offset is a half turn, such as 180 or -180. The monitor then rebuilds the model, and judges the pose
-by a second try, with a millionth of a degree added to each angle. It's reported as not judged if
-that fails too, or if the scaled value is within 0.000001 of the threshold. A crash takes about
-12 ms, but each joint only costs one: after that, its half turns go straight to the moved angles.
+**A recording** has a line for each joint state, with a time in seconds and six angles in degrees,
+and commas between them. Blank lines, `#` comments and a heading such as `time,j1,j2,j3,j4,j5,j6` or
+`Time (s), 1, 2, 3, 4, 5, 6` are skipped. Any other line is reported as unreadable. So is a line of
+seven fields whose time is a spreadsheet's error, which is `#N/A`, `#VALUE!`, `#REF!`, `#DIV/0!`,
+`#NUM!`, `#NAME?`, `#NULL!`, or two or more `#` and nothing else.
 
 ## What it can miss
 
@@ -91,12 +93,8 @@ that fails too, or if the scaled value is within 0.000001 of the threshold. A cr
 - **States that are added to a file during the run aren't read.** To follow a file that grows, use a
   pipe.
 - **A live arm that stays in a singular pose gets no warning** until it leaves, or the run ends.
-- **A wrapped state is held to its limits as written,** so it can be outside limits that the joint
-  never left.
-- **Among poses that are equally bad, rounding picks the one that's named as the worst.**
-- **One stretch can span two joined recordings.**
 
-Even with `--step`:
+It can miss these even with `--step`:
 
 - **The real arm may not move steadily between states,** as on a straight tool path. The monitor
   takes all six angles and the time to change steadily together.
@@ -111,6 +109,32 @@ Even with `--step`:
 - **A repeated heading hides the move across it,** since a heading begins a new recording.
 - **A step back of under about a quarter of a microsecond in a Unix time can go unnoticed.** The move
   is then judged.
+
+The report can also mislead in these ways:
+
+- **A wrapped state is held to its limits as written,** so it can be outside limits that the joint
+  never left.
+- **Among poses that are equally bad, rounding picks the one that's named as the worst.**
+- **One stretch can span two joined recordings.**
+
+## Crashes, signals and rounding
+
+**The library crashes when a joint's angle plus its offset is a half turn,** such as 180 or -180. It's
+in legacy/, and runs in a sandboxed process. After a crash, the monitor rebuilds the library's model
+from the geometry file, and judges the pose by a second try, with a millionth of a degree added to
+each angle. The pose is reported as not judged if that fails too, or if the scaled value is within
+0.000001 of the threshold. A crash takes about 12 ms, but each joint only costs one. After that, its
+half turns go straight to the moved angles.
+
+**Ctrl-C reports the stretch that's still open.** Standard error also gets it, after `still open: `
+and before the totals, so it's seen even if Ctrl-C has ended a `tee` that the report is piped to. If
+the report's reader has stalled, the monitor waits five seconds for it, and then gives up on the rest
+of the report and writes those two lines. They're lost if standard error is closed or stalled too, as
+with `2>&1 | tee`, or if a second Ctrl-C ends the wait.
+
+**A cut's time is rounded to three decimals,** and a tie goes away from zero. That's exact if both
+states' times, as written, have at most nine decimals and are within nine billion seconds of zero, as
+Unix times in seconds are. Otherwise it's only good to about 15 digits, and a tie may go either way.
 
 ## What's proved
 
@@ -199,11 +223,18 @@ state or a cut. These gaps apply to all of the rules:
 
 ## What's only tested
 
-Besides the parts named above: all of the C code, and so the geometry file and the singular values
-themselves, the options and the default threshold, opening the files, signals, that `--step` never
-hides a finding, that each state fares alike with and without `--wrap`, and that the whole report is
-the same with it if no angle jumps by more than 180. The tests crash the real library, get invalid
-values from it, compare whole reports with an independent model's on random arms, with and without a
-step and `--wrap`, try very large and very small units of length, hold 10,000 poses at a half turn to
-five seconds, judge a move of 100,000 parts, and run a stream of a million states, which takes about
-ten seconds. A cut costs about as much as a state.
+Besides the parts that are named above, these are only tested:
+
+- All of the C code is only tested, which covers reading the geometry file and working out the
+  singular values.
+- So are the options, the default threshold, opening the files, and signals.
+- Tests show that `--step` never hides a finding, that each state fares alike with and without
+  `--wrap`, and that the whole report is the same with `--wrap` if no angle jumps by more than 180.
+
+The tests crash the real library, get invalid values from it, and try very large and very small units
+of length. They compare whole reports with an independent model's on random arms, with and without
+`--step` and `--wrap`. They also hold 10,000 poses at a half turn to five seconds, judge a move of
+100,000 parts, and run a stream of a million states, which takes about ten seconds. A cut costs about
+as much as a state.
+
+To check all of this, run `stet prove --thorough` and then `stet test --thorough --scripts`.
