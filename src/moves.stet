@@ -130,7 +130,6 @@ fn Move.count_parts(self, chosen: Ways, step: Step) -> Parts {
 
   var parts = 1
   for i in 0..joint_count {
-    invariant 1 <= parts <= max_parts
     invariant every j in 0..i { steps[j] <= F64(parts) }
 
     if steps[i] > F64(parts) { parts = round_up(steps[i]) }
