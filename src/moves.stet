@@ -1,6 +1,5 @@
 // The motion from one joint state to the next, and the poses that it's cut into.
 
-import arrays
 import ./interpolation { Parts, interpolate, is_between, is_steady, max_parts }
 import ./manipulability { Angles, Geometry, joint_count }
 import ./states { JointState, Place }
@@ -41,7 +40,12 @@ fn Move.choose_ways(self, wraps: Bool, geometry: Geometry) -> Ways {
     identical(result[i], ways.choose(geometry.joints[i], @from.angles[i], @to.angles[i], wraps))
   }
 
-  arrays.filled_by(i => ways.choose(geometry.joints[i], @from.angles[i], @to.angles[i], wraps))
+  var chosen: Ways = [Way { turn: 0.0, ends: none }; joint_count]
+  for i, joint in geometry.joints {
+    chosen[i] = ways.choose(joint, @from.angles[i], @to.angles[i], wraps)
+  }
+
+  chosen
 }
 
 // Whether the arm can make the move without any joint passing a limit.
